@@ -1,0 +1,118 @@
+// The simulated ring. It serves entries in the order that they were posted, and injects a fault
+// into each as it's told to. Time is counted in ticks.
+import ./format { Completion, Entry, Tag, Write }
+import ./storage { Storage }
+
+pub const slot_count = 4
+
+// What becomes of an entry's completion.
+pub type Delivery =
+  | prompt
+  | delayed(ticks: u8)
+  | dropped
+  // It's held until a later completion has overtaken it.
+  | reordered
+
+// What goes wrong with one entry. By default, nothing does.
+pub data Fault {
+  // A write stores at most this many bytes. It makes no difference to a query.
+  short: Size? = none,
+  delivery: Delivery = :prompt,
+  // After this entry, the ring serves nothing for so many ticks.
+  stall: u8 = 0,
+}
+
+data Outgoing { completion: Completion, due: Int }
+
+pub type Ring {
+  // Every entry so far. Entry n sits in slot n % slot_count until `head` has passed it.
+  pub readonly posted: List<Entry> = [],
+  pub readonly head: Size = 0,
+  pub readonly storage: Storage = Storage.new(),
+  pub readonly resumes_at: Int = 0,
+  // The completion of each write that was served, for answering queries.
+  results: List<Completion> = [],
+  outgoing: List<Outgoing> = [],
+  // Reordered completions, which come out last first.
+  held: List<Completion> = [],
+}
+  // No entry is overwritten before it has been served.
+  claim @head <= @posted.size <= @head + slot_count
+  claim every completion in @results { fits_a_write(@posted, completion) }
+  claim every waiting in @outgoing { fits_a_write(@posted, waiting.completion) }
+  claim every completion in @held { fits_a_write(@posted, completion) }
+
+// The completion reports no more bytes than were submitted under its tag.
+pub spec fn fits_a_write(posted: [Entry], completion: Completion) -> Bool {
+  completion.count == 0 or any entry in posted {
+    entry is :write(write) and write.tag == completion.tag and completion.count <= write.bytes.size
+  }
+}
+
+pub fn Ring.new() -> Ring { Ring {} }
+
+pub fn Ring.has_room(self) -> Bool { @posted.size - @head < slot_count }
+
+pub fn Ring.post(edit self, take entry: Entry) {
+  require @has_room()
+  claim @posted == old @posted + [old entry]
+
+  @posted.push(entry)
+}
+
+// Returns the entry that's waiting in this slot.
+pub fn Ring.entry_in(self, slot: Size) -> Entry? {
+  require slot < slot_count
+
+  @posted.get(@head + (slot - @head).floor_mod(slot_count))
+}
+
+pub fn Ring.is_stalled(self, now: Int) -> Bool { now < @resumes_at }
+
+pub fn Ring.can_serve(self, now: Int) -> Bool { @head < @posted.size and not @is_stalled(now) }
+
+// Serves the oldest entry, and returns its completion, which only `reap` hands to the client.
+pub fn Ring.serve(edit self, now: Int, fault: Fault) -> Completion {
+  require @can_serve(now)
+
+  completion = match @posted[@head] {
+    :write(write) => {
+      count = min(write.bytes.size, fault.short else write.bytes.size)
+      @storage.store(write.offset, write.bytes[..count])
+      @results.push(Completion { tag: write.tag, count })
+      Completion { tag: write.tag, count }
+    }
+    // A write that was never posted has stored nothing.
+    :query(tag) => @results.last_where(each => each.tag == tag) else Completion { tag, count: 0 }
+  }
+
+  match fault.delivery {
+    :prompt => @outgoing.push(Outgoing { completion, due: now })
+    :delayed(ticks) => @outgoing.push(Outgoing { completion, due: now + ticks })
+    :dropped => {}
+    :reordered => @held.push(completion)
+  }
+
+  @head += 1
+  if fault.stall > 0 { @resumes_at = now + 1 + fault.stall }
+  completion
+}
+
+// Takes the next completion that's ready for the client.
+pub fn Ring.reap(edit self, now: Int) -> Completion? {
+  // No completion reports more bytes than were submitted.
+  claim if result is some(completion) { fits_a_write(@posted, completion) }
+
+  index = try @outgoing.find_where(waiting => waiting.due <= now)
+  completion = @outgoing.remove(index).completion
+  if @held.pop() is some(overtaken) { @outgoing.push(Outgoing { completion: overtaken, due: now }) }
+  completion
+}
+
+// Returns the completions that are delayed or reordered, or just haven't been reaped yet.
+pub fn Ring.undelivered(self) -> List<Completion> {
+  @outgoing.map(waiting => waiting.completion) + @held
+}
+
+// Nothing more will happen unless an entry is posted.
+pub fn Ring.is_idle(self) -> Bool { @head == @posted.size and @outgoing.is_empty() }

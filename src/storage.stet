@@ -1,0 +1,21 @@
+// The simulated storage. It remembers every byte that it's given, since a second write of the same
+// byte would leave no trace on a real disk.
+
+pub type Storage { pub readonly writes: Map<Int, List<u8>> = Map() }
+
+pub fn Storage.new() -> Storage { Storage {} }
+
+pub fn Storage.store(edit self, offset: Size, bytes: [u8]) {
+  for index, byte in bytes { @writes.get_or_insert(offset + index, []).push(byte) }
+}
+
+// Returns every byte that was written at this offset, the oldest first.
+pub fn Storage.written_at(self, offset: Int) -> [u8] { @writes.get(offset) else [] }
+
+test "writes that overlap are both remembered" {
+  var storage = Storage.new()
+  storage.store(10, "ab")
+  storage.store(11, "bc")
+  seen = [9, 10, 11, 12, 13].map(offset => storage.written_at(offset).utf8_lossy())
+  expect seen == ["", "a", "bb", "c", ""]
+}
