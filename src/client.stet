@@ -3,7 +3,7 @@
 // It never resubmits on a timeout, since the bytes may be in storage already. It queries the ring,
 // and resubmits only once a completion has said how many were stored.
 import ./flight { InFlight, Report }
-import ./format { Completion, Entry, Request, Write }
+import ./format { Completion, Entry, Request, Tag, Write }
 
 pub const timeout_ticks = 8
 pub const max_queries = 3
@@ -18,7 +18,44 @@ unique type Pending {
   empty_completions: Size = 0,
 } must finish
 
-pub unique type Client { pending: List<Pending> } must finish
+pub unique type Client {
+  pending: List<Pending>,
+  // The history that the claims speak of: what was asked, each partial completion that led to a
+  // resubmission, and the tag of each write that was posted.
+  requests: ProofOnly<List<Request>>,
+  partials: ProofOnly<List<Completion>> = proof_only([]),
+  posted: ProofOnly<List<Tag>> = proof_only([]),
+} must finish
+  // A request has one submission in flight at most.
+  claim every i, one in @pending {
+    every j, other in @pending { i == j or one.flight.tag.request != other.flight.tag.request }
+  }
+  claim every each in @pending {
+    each.flight.tag.request < @requests.size
+      and each.flight.request == @requests[each.flight.tag.request]
+      and each.flight.completed == bytes_completed(@partials, each.flight.tag.request)
+  }
+  claim every each in @pending {
+    every partial in @partials { is_past(partial.tag, each.flight.tag) }
+  }
+  claim every each in @pending {
+    every tag in @posted {
+      is_past(tag, each.flight.tag) or tag == each.flight.tag and each.deadline is not none
+    }
+  }
+
+spec fn bytes_completed(partials: [Completion], request: Int) -> Int {
+  partials.sum(partial => if partial.tag.request == request { partial.count } else { 0 })
+}
+
+// The tag is an earlier attempt than `current`, or belongs to another request.
+spec fn is_past(tag: Tag, current: Tag) -> Bool {
+  tag.request != current.request or tag.attempt < current.attempt
+}
+
+spec fn Client.has_in_flight(self, request: Int) -> Bool {
+  any each in @pending { each.flight.tag.request == request }
+}
 
 pub type Action = post(Entry) | report(Report)
 
@@ -31,12 +68,15 @@ pub type Reaction =
   | report(Report)
 
 pub fn Client.new(requests: [Request]) -> Client {
+  claim result.requests == requests and result.partials.is_empty() and result.posted.is_empty()
+  claim every number in 0..requests.size { result.has_in_flight(number) }
+
   var pending = List<Pending>()
   for number, request in requests {
     pending.push(Pending { flight: InFlight.new(number, request) })
   }
 
-  Client { pending }
+  Client { pending, requests: proof_only(requests) }
 }
 
 pub fn Client.is_done(self) -> Bool { @pending.is_empty() }
@@ -47,6 +87,30 @@ fn Pending.is_due(self, now: Int) -> Bool {
 
 // Returns the next thing that's due. The caller has to post an entry that it's given.
 pub fn Client.poll(edit self, now: Int, has_room: Bool) -> Action? {
+  // A write starts at its request's offset plus the bytes completed, and holds all of the rest.
+  claim if result is some(:post(:write(write))) {
+    request = @requests[write.tag.request]
+    completed = bytes_completed(@partials, write.tag.request)
+    write.offset == request.offset + completed and write.bytes == request.bytes[completed..]
+  }
+
+  // No submission is posted twice.
+  claim if result is some(:post(:write(write))) {
+    not (old @posted).has(write.tag) and @posted == old @posted + [write.tag]
+  } else {
+    @posted == old @posted
+  }
+
+  // No request leaves without a report.
+  claim every request: Int {
+    if (old self).has_in_flight(request) {
+      @has_in_flight(request) or result is some(:report(report)) and report.tag.request == request
+    }
+  }
+
+  claim if result is some(:report(report)) { report.ending is not :completed }
+  claim @requests == old @requests and @partials == old @partials
+
   if @pending.find_where(each => each.is_due(now) and each.queries == max_queries) is some(index) {
     Pending { flight, .. } = @pending.remove(index)
     return :report(flight.abandon(:no_answer))
@@ -57,13 +121,41 @@ pub fn Client.poll(edit self, now: Int, has_room: Bool) -> Action? {
   edit due = @pending[index]
   is_posted = due.deadline is not none
   due.deadline = now + timeout_ticks
-  if not is_posted { return :post(:write(due.flight.write())) }
+  if is_posted {
+    due.queries += 1
+    return :post(:query(due.flight.tag))
+  }
 
-  due.queries += 1
-  :post(:query(due.flight.tag))
+  write = due.flight.write()
+  @posted = proof_only(@posted + [write.tag])
+  :post(:write(write))
 }
 
 pub fn Client.receive(edit self, completion: Completion) -> Reaction {
+  // No completion counts twice.
+  claim if result is :resubmits(_) {
+    (old @partials).all(partial => partial.tag != completion.tag)
+      and @partials == old @partials + [completion]
+  } else {
+    @partials == old @partials
+  }
+
+  // A request is called completed only when its completions add up to all of its bytes.
+  claim if result is :report(report) and report.ending is :completed {
+    request = completion.tag.request
+    report.tag == completion.tag
+      and bytes_completed(@partials, request) + completion.count == @requests[request].bytes.size
+  }
+
+  // No request leaves without a report.
+  claim every request: Int {
+    if (old self).has_in_flight(request) {
+      @has_in_flight(request) or result is :report(report) and report.tag.request == request
+    }
+  }
+
+  claim @requests == old @requests and @posted == old @posted
+
   Completion { tag, count } = completion
   index = @pending.find_where(each => each.flight.tag == tag and each.deadline is not none)
     else return :ignored
@@ -77,12 +169,17 @@ pub fn Client.receive(edit self, completion: Completion) -> Reaction {
   rest = flight.resubmit(count)
   write = rest.write()
   @pending.push(Pending { flight: rest, empty_completions })
+  @partials = proof_only(@partials + [completion])
   :resubmits(write)
 }
 
 // Abandons whatever is still in flight.
 pub fn Client.close(take self) -> List<Report> {
-  Client { pending } = take self
+  claim every request: Int {
+    if (old self).has_in_flight(request) { result.any(report => report.tag.request == request) }
+  }
+
+  Client { pending, .. } = take self
   var reports = List<Report>()
   for each in take pending {
     Pending { flight, .. } = take each
