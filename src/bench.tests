@@ -1,0 +1,43 @@
+import ./narration
+
+fn story(script: [Fault]) -> Text {
+  steps = run([Request { offset: 100, bytes: "abcdefgh".bytes }], script)
+  steps.map(step => "{step.tick} {narration.describe_event(step.event)}").join("\n")
+}
+
+test "a short write whose completion is dropped is queried, and then resubmitted" {
+  expect story([Fault { short: 3, delivery: :dropped }]) == """
+    0 client submits A1: 8 bytes at 100
+    0 ring stores 3 of A1's 8 bytes [cut to 3 bytes, drop]
+    8 client times out and queries A1
+    8 ring answers that A1 stored 3 bytes
+    8 completion for A1: 3 bytes
+    9 client resubmits A2: 5 bytes at 103
+    9 ring stores 5 of A2's 5 bytes
+    9 completion for A2: 5 bytes
+    9 client reports A completed
+    """
+}
+
+test "a completion that comes after its query's answer is ignored" {
+  expect story([Fault { delivery: :delayed(20) }]).ends_with("""
+    8 client reports A completed
+    20 completion for A1: 8 bytes
+    20 client ignores it, since A1 isn't in flight
+    """)
+}
+
+test "a write that's abandoned during a stall is still served" {
+  expect story([Fault { short: 3, stall: 40 }]).contains("""
+    33 client abandons A2: no answer came
+    41 ring stores 5 of A2's 5 bytes
+    """)
+}
+
+test "the client waits for a free slot" {
+  requests = List.filled_by(6, number => Request { offset: number, bytes: "x".bytes })
+  posts = run(requests, []).filter(step => step.event is :posted(_, _))
+  expect posts.map(step => step.tick) == [0, 0, 0, 0, 1, 2]
+}
+
+expect run([], [Fault { stall: 9 }]).is_empty()
