@@ -1,0 +1,157 @@
+// Judges a run by what crossed the ring and what reached storage. It never looks inside the client.
+import ./bench { Event }
+import ./flight { Ending }
+import ./format { Completion, Request, Tag }
+import ./storage { Storage }
+
+pub table Rule  | words: Str {
+  exact_offsets | "Resubmissions start at the exact offset"
+  exact_bytes   | "No byte is duplicated or skipped"
+  honest_counts | "No completion reports too many bytes"
+  nothing_lost  | "Every submission is accounted for"
+}
+
+pub type Breach =
+  | wrong_offset(Tag, offset: Int, expected: Int)
+  | unknown_request(Tag)
+  | duplicate(offset: Int)
+  | gap(offset: Int)
+  | wrong_byte(offset: Int)
+  | stray_byte(offset: Int)
+  | overcount(Completion)
+  | lost(Tag)
+
+pub type Outcome = passed | abandoned | failed
+
+// Only the first breach of each rule is kept, since the later ones usually follow from it.
+pub data Verdict { breaches: Map<Rule, Breach>, abandoned_count: Size }
+
+pub fn Verdict.outcome(self) -> Outcome {
+  if not @breaches.is_empty() {
+    :failed
+  } else if @abandoned_count > 0 {
+    :abandoned
+  } else {
+    :passed
+  }
+}
+
+pub fn judge(requests: [Request], events: [Event], storage: Storage) -> Verdict {
+  var breaches = Map<Rule, Breach>()
+  for rule in Rule.all {
+    found = match rule {
+      :exact_offsets => offset_breach(requests, events)
+      :exact_bytes => storage_breach(requests, events, storage)
+      :honest_counts => count_breach(events)
+      :nothing_lost => lost_submission(events)
+    }
+
+    if found is some(breach) { breaches[rule] = breach }
+  }
+
+  var abandoned_count: Size = 0
+  for number in 0..requests.size {
+    if is_abandoned(number, events) { abandoned_count += 1 }
+  }
+
+  Verdict { breaches, abandoned_count }
+}
+
+// Returns how the client said that a request ended. If it ever said "completed", it's held to that.
+pub fn ending_of(request: Size, events: [Event]) -> Ending? {
+  var ending: Ending? = none
+  for event in events {
+    if event is :reported(report) and report.tag.request == request {
+      if report.ending is :completed { return :completed }
+      ending = report.ending
+    }
+  }
+
+  ending
+}
+
+fn is_abandoned(request: Size, events: [Event]) -> Bool {
+  ending_of(request, events) is some(:abandoned(_))
+}
+
+fn offset_breach(requests: [Request], events: [Event]) -> Breach? {
+  for index, event in events {
+    :posted(_, :write(write)) = event else continue
+    request = requests.get(write.tag.request) else return :unknown_request(write.tag)
+    expected = request.offset + events[..index].sum(each => bytes_stored(each, write.tag.request))
+    if write.offset != expected { return :wrong_offset(write.tag, write.offset, expected) }
+  }
+
+  none
+}
+
+fn bytes_stored(event: Event, request: Size) -> Int {
+  match event {
+    :served(_, :write(write), _, completion) if write.tag.request == request => completion.count
+    else => 0
+  }
+}
+
+fn storage_breach(requests: [Request], events: [Event], storage: Storage) -> Breach? {
+  for number, request in requests {
+    may_stop_short = is_abandoned(number, events)
+    if request_breach(request, storage, may_stop_short) is some(breach) { return breach }
+  }
+
+  for offset, _ in storage.writes {
+    if not requests.any(request => 0 <= offset - request.offset < request.bytes.size) {
+      return :stray_byte(offset)
+    }
+  }
+
+  none
+}
+
+fn request_breach(request: Request, storage: Storage, may_stop_short: Bool) -> Breach? {
+  var first_missing: Int? = none
+  for index, byte in request.bytes {
+    offset = request.offset + index
+    match storage.written_at(offset) {
+      [] => if first_missing is none { first_missing = offset }
+      _ if first_missing is some(missing) => return :gap(missing)
+      [stored] => if stored != byte { return :wrong_byte(offset) }
+      else => return :duplicate(offset)
+    }
+  }
+
+  if may_stop_short { none } else { :gap(try first_missing) }
+}
+
+fn count_breach(events: [Event]) -> Breach? {
+  for index, event in events {
+    :reaped(completion) = event else continue
+    is_covered = events[..index].any(each => {
+      each is :posted(_, :write(write))
+        and write.tag == completion.tag
+        and completion.count <= write.bytes.size
+    })
+
+    if completion.count > 0 and not is_covered { return :overcount(completion) }
+  }
+
+  none
+}
+
+fn lost_submission(events: [Event]) -> Breach? {
+  for index, event in events {
+    :posted(_, :write(write)) = event else continue
+    if not events[index + 1..].any(later => ends(later, write.tag)) { return :lost(write.tag) }
+  }
+
+  none
+}
+
+// A report on a later attempt counts, since a resubmission can be abandoned before it's posted.
+fn ends(event: Event, tag: Tag) -> Bool {
+  match event {
+    :posted(_, :write(write)) =>
+      write.tag.request == tag.request and write.tag.attempt > tag.attempt
+    :reported(report) => report.tag.request == tag.request and report.tag.attempt >= tag.attempt
+    else => false
+  }
+}

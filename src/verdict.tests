@@ -1,0 +1,83 @@
+// The runs here are written by hand, so they can go wrong in ways that the ring and client don't.
+import ./flight { Report }
+import ./format { Write }
+import ./ring { Fault }
+
+type Run { events: List<Event> = [], storage: Storage = Storage.new() }
+
+fn tag(attempt: Size) -> Tag { Tag { request: 0, attempt } }
+
+// Posts and serves a write, of which `count` bytes are stored.
+fn Run.write(take self, attempt: Size, offset: Size, text: Str, count: Size) -> Run {
+  write = Write { tag: tag(attempt), offset, bytes: text.bytes }
+  completion = Completion { tag: tag(attempt), count }
+  @storage.store(offset, text.bytes[..count])
+  @then(:posted(attempt, :write(write)))
+    .then(:served(attempt, :write(write), Fault {}, completion))
+    .then(:reaped(completion))
+}
+
+fn Run.then(take self, take event: Event) -> Run {
+  @events.push(event)
+  self
+}
+
+fn Run.end(take self, attempt: Size, ending: Ending = :completed) -> Run {
+  @then(:reported(Report { tag: tag(attempt), ending }))
+}
+
+fn Run.verdict(self) -> Verdict {
+  judge([Request { offset: 10, bytes: "abcd".bytes }], @events, @storage)
+}
+
+fn Run.breaches(self) -> List<Breach> { @verdict().breaches.values() }
+
+fn half_done() -> Run { Run {}.write(0, 10, "abcd", 2) }
+
+test "an exact resubmission passes, and a query's answer isn't counted as more bytes" {
+  answer = Completion { tag: tag(0), count: 2 }
+  queried = half_done().then(:served(1, :query(tag(0)), Fault {}, answer)).then(:reaped(answer))
+  expect queried.write(1, 12, "cd", 2).end(1).verdict().outcome() == :passed
+}
+
+test "a resubmission that's early or late fails" {
+  early = half_done().write(1, 11, "bcd", 3).end(1)
+  expect early.breaches() == [:wrong_offset(tag(1), 11, 12), :duplicate(11)]
+  expect early.verdict().outcome() == :failed
+  late = half_done().write(1, 13, "d", 1).end(1)
+  expect late.breaches() == [:wrong_offset(tag(1), 13, 12), :gap(12)]
+}
+
+test "bytes that are missing, wrong or outside every request fail" {
+  expect half_done().end(0).breaches() == [:gap(12)]
+  expect half_done().write(1, 12, "ab", 2).end(1).breaches() == [:wrong_byte(12)]
+  expect half_done().write(1, 12, "cde", 3).end(1).breaches() == [:stray_byte(14)]
+}
+
+test "an abandoned request may stop short, but may not have a hole or a duplicate" {
+  given_up = Ending.abandoned(:no_answer)
+  expect half_done().end(each(0, 1), given_up).verdict().outcome() == :abandoned
+  expect half_done().write(1, 13, "d", 1).end(1, given_up).breaches().has(:gap(12))
+  expect half_done().write(1, 11, "b", 1).end(1, given_up).breaches().has(:duplicate(11))
+  expect half_done().end(0).end(0, given_up).breaches() == [:gap(12)]
+  expect half_done().end(0, given_up).end(0).breaches() == [:gap(12)]
+}
+
+test "a completion may not report more than its own submission held" {
+  completion = Completion { tag: tag(each(1, 2)), count: 3 }
+  run = half_done().write(1, 12, "cd", 2).then(:reaped(completion)).end(1)
+  expect run.breaches() == [:overcount(completion)]
+}
+
+test "a submission that's never reported is lost, even if its bytes arrived" {
+  whole = half_done().write(1, 12, "cd", 2)
+  expect whole.breaches() == [:lost(tag(1))]
+  expect whole.end(0).breaches() == [:lost(tag(1))]
+}
+
+test "a request that's never submitted fails, and so does a write that nobody asked for" {
+  expect Run {}.breaches() == [:gap(10)]
+  run = half_done().end(0)
+  expect judge([], run.events, run.storage).breaches.values()
+    == [:unknown_request(tag(0)), :stray_byte(10)]
+}
