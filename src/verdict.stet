@@ -24,37 +24,59 @@ pub type Breach =
 pub type Outcome = passed | abandoned | failed
 
 // Only the first breach of each rule is kept, since the later ones usually follow from it.
-pub data Verdict { breaches: Map<Rule, Breach>, abandoned_count: Size }
+pub data Verdict {
+  offsets: Breach?,
+  bytes: Breach?,
+  counts: Breach?,
+  lost: Breach?,
+  abandoned_count: Size,
+}
+
+pub fn Verdict.breach_of(self, rule: Rule) -> Breach? {
+  match rule {
+    :exact_offsets => @offsets
+    :exact_bytes => @bytes
+    :honest_counts => @counts
+    :nothing_lost => @lost
+  }
+}
 
 pub fn Verdict.outcome(self) -> Outcome {
-  if not @breaches.is_empty() {
-    :failed
-  } else if @abandoned_count > 0 {
-    :abandoned
-  } else {
-    :passed
+  if Rule.all.any(rule => @breach_of(rule) is not none) { return :failed }
+  if @abandoned_count > 0 { :abandoned } else { :passed }
+}
+
+// Each of the request's bytes was written exactly once.
+spec fn holds_exactly(storage: Storage, request: Request) -> Bool {
+  every index, byte in request.bytes {
+    storage.writes.get(request.offset + index) is some(written) and written == [byte]
+  }
+}
+
+spec fn holds_nothing_else(storage: Storage, requests: [Request]) -> Bool {
+  every offset, _ in storage.writes {
+    any request in requests {
+      request.offset <= offset < request.offset + request.bytes.size
+    }
   }
 }
 
 pub fn judge(requests: [Request], events: [Event], storage: Storage) -> Verdict {
-  var breaches = Map<Rule, Breach>()
-  for rule in Rule.all {
-    found = match rule {
-      :exact_offsets => offset_breach(requests, events)
-      :exact_bytes => storage_breach(requests, events, storage)
-      :honest_counts => count_breach(events)
-      :nothing_lost => lost_submission(events)
-    }
-
-    if found is some(breach) { breaches[rule] = breach }
+  // A pass means that storage holds every requested byte, written once, and nothing else.
+  claim if result.outcome() is :passed {
+    every request in requests { holds_exactly(storage, request) }
   }
 
-  var abandoned_count: Size = 0
-  for number in 0..requests.size {
-    if is_abandoned(number, events) { abandoned_count += 1 }
-  }
+  claim if result.outcome() is :passed { holds_nothing_else(storage, requests) }
 
-  Verdict { breaches, abandoned_count }
+  abandoned = List.filled_by(requests.size, number => is_abandoned(number, events))
+  Verdict {
+    offsets: offset_breach(requests, events),
+    bytes: storage_breach(requests, abandoned, storage),
+    counts: count_breach(events),
+    lost: lost_submission(events),
+    abandoned_count: abandoned.count(each => each),
+  }
 }
 
 // Returns how the client said that a request ended. If it ever said "completed", it's held to that.
@@ -92,10 +114,16 @@ fn bytes_stored(event: Event, request: Size) -> Int {
   }
 }
 
-fn storage_breach(requests: [Request], events: [Event], storage: Storage) -> Breach? {
+fn storage_breach(requests: [Request], abandoned: [Bool], storage: Storage) -> Breach? {
+  require abandoned.size == requests.size
+  claim if result is none {
+    every number, request in requests { abandoned[number] or holds_exactly(storage, request) }
+  }
+
+  claim if result is none { holds_nothing_else(storage, requests) }
+
   for number, request in requests {
-    may_stop_short = is_abandoned(number, events)
-    if request_breach(request, storage, may_stop_short) is some(breach) { return breach }
+    if request_breach(request, storage, abandoned[number]) is some(breach) { return breach }
   }
 
   for offset, _ in storage.writes {
@@ -108,6 +136,8 @@ fn storage_breach(requests: [Request], events: [Event], storage: Storage) -> Bre
 }
 
 fn request_breach(request: Request, storage: Storage, may_stop_short: Bool) -> Breach? {
+  claim if not may_stop_short { (result is none) == holds_exactly(storage, request) }
+
   var first_missing: Int? = none
   for index, byte in request.bytes {
     offset = request.offset + index

@@ -30,7 +30,9 @@ fn Run.verdict(self) -> Verdict {
   judge([Request { offset: 10, bytes: "abcd".bytes }], @events, @storage)
 }
 
-fn Run.breaches(self) -> List<Breach> { @verdict().breaches.values() }
+fn Verdict.breaches(self) -> List<Breach> { Rule.all.filter_map(rule => @breach_of(rule)) }
+
+fn Run.breaches(self) -> List<Breach> { @verdict().breaches() }
 
 fn half_done() -> Run { Run {}.write(0, 10, "abcd", 2) }
 
@@ -78,6 +80,6 @@ test "a submission that's never reported is lost, even if its bytes arrived" {
 test "a request that's never submitted fails, and so does a write that nobody asked for" {
   expect Run {}.breaches() == [:gap(10)]
   run = half_done().end(0)
-  expect judge([], run.events, run.storage).breaches.values()
+  expect judge([], run.events, run.storage).breaches()
     == [:unknown_request(tag(0)), :stray_byte(10)]
 }
