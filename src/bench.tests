@@ -1,4 +1,7 @@
 import ./narration
+import ./ring { Delivery }
+import ./storage { Storage }
+import ./verdict
 
 fn story(script: [Fault]) -> Text {
   steps = run([Request { offset: 100, bytes: "abcdefgh".bytes }], script)
@@ -41,3 +44,42 @@ test "the client waits for a free slot" {
 }
 
 expect run([], [Fault { stall: 9 }]).is_empty()
+
+// Small numbers, so that writes really are cut short, and delays fall on both sides of a timeout.
+type Cut = Size where it <= 4
+type Wait = u8 where it <= 40
+data SmallFault { short: Cut?, delivery: Delivery, stall: Wait }
+
+test "no script makes the client fail" (payloads: List<Text>, faults: List<SmallFault>) {
+  var requests = List<Request>(), offset: Size = 0
+  for payload in payloads.first_items(7) {
+    requests.push(Request { offset, bytes: payload.bytes })
+    offset += payload.size
+  }
+
+  script =
+    faults.map(each => Fault { short: each.short, delivery: each.delivery, stall: each.stall })
+  expect outcome(requests, script) != :failed
+}
+
+test "two faults that the ring recovers from never make the client give up" {
+  mishaps = [
+    Fault {},
+    Fault { short: 0 },
+    Fault { short: 1, delivery: :dropped },
+    Fault { short: 2, delivery: :delayed(8) },
+    Fault { short: 1, delivery: :reordered },
+    Fault { short: 3, stall: 9 },
+  ]
+  var script = List.filled(6, Fault {})
+  script[each(0..3)] = mishaps[each(0..6)]
+  script[each(3..6)] = mishaps[each(0..6)]
+  requests = List.filled_by(2, number => Request { offset: number * 4, bytes: "abcd".bytes })
+  expect outcome(requests, script) == :passed
+}
+
+fn outcome(requests: [Request], script: [Fault]) -> verdict.Outcome {
+  steps = run(requests, script)
+  storage = steps.last()?.ring.storage else Storage.new()
+  verdict.judge(requests, steps.map(step => step.event), storage).outcome()
+}
