@@ -1,0 +1,47 @@
+import ./bench
+import ./verdict
+
+fn names_for(typed: Str) -> List<Text> { search(typed).map(index => copy scenarios[index].name) }
+
+fn steps_of(name: Str) -> List<bench.Step> {
+  scenario = scenarios.first_where(each => each.name == name) else panic("there's no {name}")
+  bench.run(scenario.requests(), scenario.script)
+}
+
+test "a few letters find a scenario" {
+  expect names_for("swts").first() == "short-write-then-stall"
+  expect names_for("wrap") == ["reorder-after-wrap"]
+  expect names_for("stall short") == ["short-write-then-stall"]
+  expect names_for("qqq").is_empty() and names_for("").size == scenarios.size
+}
+
+test "a whole name finds its own scenario first" {
+  for index, scenario in scenarios { expect search(scenario.name).first() == index }
+}
+
+test "the client passes every scenario, apart from those that are meant to make it give up" {
+  scenario = scenarios[each(0..scenarios.size)]
+  steps = steps_of(scenario.name)
+  storage = steps[steps.size - 1].ring.storage
+  outcome = verdict.judge(scenario.requests(), steps.map(step => step.event), storage).outcome()
+  expect outcome == if scenario.name.ends_with("-until-abandoned") { :abandoned } else { :passed }
+}
+
+test "every fault in a script strikes, and each cut really shortens a write" {
+  scenario = scenarios[each(0..scenarios.size)]
+  served = steps_of(scenario.name).filter(step => step.event is :served(_, _, _, _))
+  expect served.size >= scenario.script.size
+  for step in served {
+    if step.event is :served(_, entry, fault, completion) and fault.short is not none {
+      expect entry is :write(write) and completion.count < write.bytes.size
+    }
+  }
+}
+
+test "reorder-after-wrap swaps the completions of the first two reused slots" {
+  order = steps_of("reorder-after-wrap").filter_map(step => {
+    if step.event is :reaped(completion) { some("{completion.tag}") } else { none }
+  })
+
+  expect order == ["A1", "B1", "C1", "D1", "F1", "E1", "F2", "E2"]
+}
