@@ -1,3 +1,4 @@
+import ./library { Scenario }
 import ./narration
 import ./ring { Delivery }
 import ./storage { Storage }
@@ -50,16 +51,25 @@ type Cut = Size where it <= 4
 type Wait = u8 where it <= 40
 data SmallFault { short: Cut?, delivery: Delivery, stall: Wait }
 
-test "no script makes the client fail" (payloads: List<Text>, faults: List<SmallFault>) {
-  var requests = List<Request>(), offset: Size = 0
-  for payload in payloads.first_items(7) {
-    requests.push(Request { offset, bytes: payload.bytes })
-    offset += payload.size
-  }
+fn requests_for(payloads: [Text]) -> List<Request> {
+  Scenario { name: "", summary: "", payloads: payloads.first_items(7), script: [] }.requests()
+}
 
-  script =
-    faults.map(each => Fault { short: each.short, delivery: each.delivery, stall: each.stall })
-  expect outcome(requests, script) != :failed
+fn script_of(faults: [SmallFault]) -> List<Fault> {
+  faults.map(each => Fault { short: each.short, delivery: each.delivery, stall: each.stall })
+}
+
+test "no script makes the client fail" (payloads: List<Text>, faults: List<SmallFault>) {
+  expect outcome(requests_for(payloads), script_of(faults)) != :failed
+}
+
+test "a run with a planted bug still ends" (
+  payloads: List<Text>,
+  faults: List<SmallFault>,
+  bug: Bug,
+) {
+  steps = run(requests_for(payloads), script_of(faults), bug)
+  expect steps.last() is none or steps.last() is some(last) and last.ring.is_idle()
 }
 
 test "two faults that the ring recovers from never make the client give up" {

@@ -1,0 +1,54 @@
+// Mistakes that storage clients make. Planting one shows which scenarios catch it, and how.
+//
+// A bug sits between the client and the rest of the bench, and changes what passes between them.
+// So the client's own code has no faulty paths, and the verdict sees only what really happened.
+import ./flight { Report }
+import ./format { Completion, Entry }
+
+pub table Bug      | title: Str         | summary: Str {
+  restarts         | "restarts"         | "After a short write, it sends the whole write again."
+  skips_a_byte     | "skips-a-byte"     | "After a short write, it resumes one byte too late."
+  ignores_count    | "ignores-count"    | "It takes any completion to mean that all was stored."
+  retries_blindly  | "retries-blindly"  | "On a timeout, it resubmits without asking the ring."
+  assumes_order    | "assumes-order"    | "It takes the nth completion to be for the nth entry."
+  gives_up_quietly | "gives-up-quietly" | "It abandons a request without reporting that."
+}
+
+// Returns what the client takes a completion to say, after `earlier_count` others were reaped.
+pub fn Bug.misread(
+  self,
+  completion: Completion,
+  posted: [Entry],
+  earlier_count: Size,
+) -> Completion {
+  Completion { tag, count } = completion
+  size = submitted_size(completion, posted)
+  match self {
+    :restarts => Completion { tag, count: if count < size { 0 } else { count } }
+    :skips_a_byte => Completion { tag, count: if count < size { count + 1 } else { count } }
+    :ignores_count => Completion { tag, count: size }
+    :assumes_order => Completion { tag: posted[earlier_count].tag(), count }
+    :retries_blindly | :gives_up_quietly => completion
+  }
+}
+
+fn submitted_size(completion: Completion, posted: [Entry]) -> Size {
+  for entry in posted {
+    if entry is :write(write) and write.tag == completion.tag { return write.bytes.size }
+  }
+
+  panic("the client queries only writes that it has posted")
+}
+
+// Returns the answer that the client makes up, if it does that in place of posting this entry.
+pub fn Bug.invented_answer(self, entry: Entry) -> Completion? {
+  if self is :retries_blindly and entry is :query(tag) {
+    Completion { tag, count: 0 }
+  } else {
+    none
+  }
+}
+
+pub fn Bug.hides(self, report: Report) -> Bool {
+  self is :gives_up_quietly and report.ending is :abandoned(_)
+}
