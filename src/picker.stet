@@ -1,0 +1,80 @@
+// The first screen, where the user types a few letters to pick a scenario.
+import extra/fuzzy
+import extra/term_ui as ui
+import extra/tui { Run, Style }
+import ./bugs { Bug }
+import ./format { request_name }
+import ./library { Scenario }
+import ./narration
+import ./ring { Fault }
+
+pub type Picker { typed: Text = "", selected: Size = 0 }
+
+pub fn Picker.new() -> Picker { Picker {} }
+
+const heading = Style { bold: true }
+const matched = Style { color: :yellow, bold: true, underline: true }
+
+// Returns the scenario that the user has just chosen.
+pub fn show(edit picker: Picker, bug: Bug?) -> Scenario? {
+  is_entered = ui.text_input("search", edit picker.typed, placeholder: "Type part of a name")
+  if ui.has_changed("search", picker.typed) { picker.selected = 0 }
+  if not picker.typed.is_empty() and ui.is_pressed(:escape, help: "clear") { picker.typed.clear() }
+  if ui.is_pressed(:escape, help: "quit") { ui.quit() }
+
+  matches = library.search(picker.typed).map(index => copy library.scenarios[index])
+  ui.row(() => {
+    ui.panel("Scenarios {matches.size}/{library.scenarios.size}", width: :fixed(32), () => {
+      picker.selected = ui.list(
+        "matches",
+        matches.size,
+        picker.selected,
+        takes_focus: false,
+        row => {
+          ui.styled_text(highlighted(matches[row].name, picker.typed), wraps: false)
+        },
+      )
+    })
+
+    ui.panel("Script", width: :fill, padding: (1, 0), () => match matches.get(picker.selected) {
+      some(scenario) => details(scenario)
+      none => ui.text("No scenario's name has those letters.")
+    })
+  })
+
+  ui.label(match bug {
+    some(planted) => "Client: {planted.title}. {planted.summary}"
+    none => "Client: correct, with no planted bug."
+  })
+
+  if is_entered { matches.get(picker.selected) } else { none }
+}
+
+fn highlighted(name: Str, typed: Str) -> List<Run> {
+  offsets = fuzzy.query(typed).match_offsets(name)
+  var runs = List<Run>(), offset = 0
+  for char in name.chars {
+    runs.push(Run { text: "{char}", style: if offsets.has(offset) { matched } else { Style {} } })
+    offset += char.utf8_size()
+  }
+
+  runs
+}
+
+fn details(scenario: Scenario) {
+  ui.text(scenario.summary)
+  ui.label("")
+  ui.label("Faults", style: heading)
+  if scenario.script.is_empty() { ui.label("none") }
+  for number, fault in scenario.script {
+    if fault != Fault {} {
+      ui.label("entry #{number + 1}: {narration.describe_fault(fault)}")
+    }
+  }
+
+  ui.label("")
+  ui.label("Requests", style: heading)
+  var requests = List<Text>()
+  for number, payload in scenario.payloads { requests.push("{request_name(number)}={payload}") }
+  ui.text(requests.join("  "))
+}
