@@ -2,6 +2,11 @@
 import extra/tui { Frame }
 
 const down = "\x1b[B"
+const left = "\x1b[D"
+const right = "\x1b[C"
+const home = "\x1b[H"
+const end = "\x1b[F"
+const page_up = "\x1b[5~"
 const escape = "\x1b"
 
 type User { app: App = App.new(), session: ui.Session = ui.Session.new((80, 24)) }
@@ -51,4 +56,53 @@ test "Tab goes through the planted bugs, and back to the correct client" {
   }
 
   expect user.press("\t").contains("Client: correct")
+}
+
+test "Enter runs the selection, one step for each key" {
+  var user = User {}
+  expect user.press("swts\r").contains("step 0/11")
+  first = user.press(" ")
+  expect first.contains("client submits A1: 13 bytes at 1000") and not first.contains("ring stores")
+  expect user.press(right).contains("ring stores 5 of A1's 13 bytes [cut to 5 bytes, stall 12]")
+  expect user.press(left) == first
+  expect user.press(home + left).contains("step 0/")
+}
+
+test "the verdict shows only after the last step" {
+  var user = User {}
+  last = user.press("swts\r" + each("v", end))
+  expect last.contains("PASS: storage holds exactly") and last.count("✓") == 4
+  expect user.press(" ") == last
+  expect not user.press(left).contains("Verdict")
+}
+
+test "an abandoned request isn't a pass" {
+  var user = User {}
+  screen = user.press("drop-until\rv")
+  expect screen.contains("ABANDONED: no rule was broken, but the client gave up on 1 request.")
+  expect screen.contains("client abandons A1: no answer came")
+}
+
+test "Tab at a verdict shows the next client's" {
+  var user = User {}
+  screen = user.press("short-write\rv\t")
+  expect screen.contains("client: restarts") and screen.contains("FAIL")
+  expect screen.contains("✗ Resubmissions start at the exact offset: A2 is at 1000, not 1005")
+  expect screen.contains("✗ No byte is duplicated or skipped: 1000 was written more than once")
+  expect user.press(left + "\t").contains("step 0/")
+}
+
+test "the log scrolls back, and a step returns to its end" {
+  var user = User {}
+  expect not user.press("everything\rv" + left).contains("client submits A1")
+  expect user.press(page_up.repeat(20)).contains("client submits A1")
+  expect not user.press(left).contains("client submits A1")
+}
+
+test "Escape goes back to the same search, and q quits only from a run" {
+  var user = User {}
+  _ = user.press("query\r")
+  expect user.press(escape).contains("Scenarios 1/17") and not user.session.has_quit()
+  _ = user.press("\rq")
+  expect user.session.has_quit()
 }

@@ -1,9 +1,10 @@
-// Puts events and faults into words.
+// Puts faults, events and verdicts into words.
 import ./bench { Event }
 import ./format { request_name }
 import ./ring { Fault }
+import ./verdict { Breach, Verdict }
 
-pub fn byte_count(count: Size) -> Text { count.with_noun("byte", "bytes") }
+fn byte_count(count: Size) -> Text { count.with_noun("byte", "bytes") }
 
 // Returns "" for an entry that goes well.
 pub fn describe_fault(fault: Fault) -> Text {
@@ -41,6 +42,30 @@ pub fn describe_event(event: Event) -> Text {
       :completed => "client reports {request_name(report.tag.request)} completed"
       :abandoned(reason) => "client abandons {report.tag}: {reason.words}"
     }
+  }
+}
+
+pub fn describe_verdict(judged: Verdict) -> Text {
+  match judged.outcome() {
+    :passed => "PASS: storage holds exactly the bytes that were asked for."
+    :abandoned => {
+      requests = judged.abandoned_count.with_noun("request", "requests")
+      "ABANDONED: no rule was broken, but the client gave up on {requests}."
+    }
+    :failed => "FAIL: a rule was broken."
+  }
+}
+
+pub fn describe_breach(breach: Breach) -> Text {
+  match breach {
+    :wrong_offset(tag, offset, expected) => "{tag} is at {offset}, not {expected}"
+    :unknown_request(tag) => "nobody asked for {tag}"
+    :duplicate(offset) => "{offset} was written more than once"
+    :gap(offset) => "{offset} was never written"
+    :wrong_byte(offset) => "{offset} holds the wrong byte"
+    :stray_byte(offset) => "{offset} is outside every request"
+    :overcount(completion) => "{completion.tag} reported {byte_count(completion.count)}"
+    :lost(tag) => "{tag} was silently lost"
   }
 }
 
