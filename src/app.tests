@@ -106,3 +106,39 @@ test "Escape goes back to the same search, and q quits only from a run" {
   _ = user.press("\rq")
   expect user.session.has_quit()
 }
+
+test "storage and the ring are drawn as they were at each step" {
+  var user = User {}
+  expect user.press("swts\r ").contains("▸0 A1 13 at 1000")
+  stalled = user.press(" ")
+  expect stalled.contains("A 1000  hello-storage  hello········") and stalled.contains("A1=5")
+  expect stalled.contains("stalled to t13") and not stalled.contains("completed")
+  expect user.press("   ").contains("2 A2 query")
+  expect user.press("v").contains("A 1000  hello-storage  hello-storage  completed")
+}
+
+test "duplicates and gaps can be seen without color" {
+  var user = User {}
+  expect user.press("short-write\rv\t").contains("hello-storage  #####-storage")
+  expect user.press("\t").contains("hello-storage  hello·storage")
+}
+
+test "every verdict fits on a screen of 80 by 24" {
+  var user = User {}
+  _ = user.press(down.repeat(each(0..17)) + "\rv")
+  for _ in 0..=Bug.all.size {
+    screen = user.press("\t")
+    expect screen.count("✓") + screen.count("✗") == 4 and not screen.contains("…")
+  }
+}
+
+test "no keys and no screen size cause a panic" (choices: List<u8>, columns: u8, rows: u8) {
+  var user = User {}
+  user.session.resize((Int(columns), Int(rows)))
+  _ = user.frame()
+  for choice in choices.first_items(60) {
+    events = user.session.active_events()
+    user.session.send_event(events[choice % events.size])
+    _ = user.frame()
+  }
+}

@@ -3,6 +3,7 @@ import extra/term_ui as ui
 import extra/tui { Color, Run, Style }
 import ./bench { Event }
 import ./narration
+import ./panels
 import ./replay { Replay }
 import ./ring { Fault }
 import ./verdict { Outcome, Rule, Verdict }
@@ -10,6 +11,7 @@ import ./verdict { Outcome, Rule, Verdict }
 pub fn show(edit replay: Replay) {
   handle_keys(edit replay)
   title_line(replay)
+  panels.show(replay)
   log(replay)
   if replay.is_at_end() { verdict_panel(replay.verdict) }
 }
