@@ -142,3 +142,9 @@ test "no keys and no screen size cause a panic" (choices: List<u8>, columns: u8,
     _ = user.frame()
   }
 }
+
+test "a fault has the same entry number in the script and in the log" {
+  var user = User {}
+  expect user.press("wrap").contains("entry #5: cut to 2 bytes, reorder")
+  expect user.press("\r" + " ".repeat(19)).contains("#5  ring stores 2 of E1's 9 bytes")
+}

@@ -49,6 +49,7 @@ fn log(replay: Replay) {
       style = Style { color: event_color(step.event), bold: index == replay.position - 1 }
       ui.styled_text([
         Run { text: "t{step.tick}".pad_end(5), style: Style { dim: true } },
+        Run { text: entry_label(step.event).pad_end(4), style: Style { dim: true } },
         Run { text: narration.describe_event(step.event), style },
       ])
     })
@@ -56,6 +57,14 @@ fn log(replay: Replay) {
     // A step brings the newest line back into view, even if the user had scrolled up.
     if ui.has_changed("position", "{replay.position}") { ui.scroll_to("steps", replay.position) }
   })
+}
+
+// Numbers entries as the picker does when it lists a script's faults.
+fn entry_label(event: Event) -> Text {
+  match event {
+    :posted(number, _) | :served(number, _, _, _) => "#{number + 1}"
+    :reaped(_) | :ignored(_) | :reported(_) => ""
+  }
 }
 
 fn event_color(event: Event) -> Color {
