@@ -148,3 +148,25 @@ test "a fault has the same entry number in the script and in the log" {
   expect user.press("wrap").contains("entry #5: cut to 2 bytes, reorder")
   expect user.press("\r" + " ".repeat(19)).contains("#5  ring stores 2 of E1's 9 bytes")
 }
+
+// Returns the text on the screen after this many beats of playing.
+fn User.wait(edit self, beats: Int) -> Text {
+  for _ in 0..beats {
+    @session.advance(500ms)
+    _ = @frame()
+  }
+
+  @frame().text()
+}
+
+test "p plays the run up to its verdict, and p or a step pauses it" {
+  var user = User {}
+  _ = user.press("swts\rp")
+  expect user.wait(3).contains("step 3/11")
+  paused = user.press(each("p", " ", left))
+  expect user.wait(3) == paused
+  _ = user.press("p")
+  last = user.wait(20)
+  expect last.contains("PASS") and last.contains("p play")
+  expect user.press("p").contains("step 0/11") and user.wait(1).contains("step 1/11")
+}

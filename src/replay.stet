@@ -14,6 +14,7 @@ pub type Replay {
   pub readonly verdict: Verdict,
   // How many steps are shown.
   pub readonly position: Size = 0,
+  pub readonly is_playing: Bool = false,
 }
   claim @position <= @steps.size
 
@@ -26,8 +27,22 @@ pub fn Replay.new(take scenario: Scenario, bug: Bug?) -> Replay {
 
 fn ring_after(steps: [Step]) -> Ring { steps.last()?.ring else Ring.new() }
 
-// Stops at either end of the run.
-pub fn Replay.go_to(edit self, position: Int) { @position = position.clamp(0, @steps.size) }
+// Pauses, and goes no further than either end of the run.
+pub fn Replay.go_to(edit self, position: Int) {
+  @position = position.clamp(0, @steps.size)
+  @is_playing = false
+}
+
+// A run that has reached its end plays again from the start.
+pub fn Replay.toggle_playing(edit self) {
+  if @is_at_end() { @position = 0 }
+  @is_playing = not @is_playing
+}
+
+pub fn Replay.play_one_step(edit self) {
+  @go_to(@position + 1)
+  @is_playing = not @is_at_end()
+}
 
 pub fn Replay.is_at_end(self) -> Bool { @position == @steps.size }
 

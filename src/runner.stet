@@ -8,8 +8,11 @@ import ./replay { Replay }
 import ./ring { Fault }
 import ./verdict { Outcome, Rule, Verdict }
 
+const play_period = 500ms
+
 pub fn show(edit replay: Replay) {
   handle_keys(edit replay)
+  if replay.is_playing and ui.every("play", play_period) { replay.play_one_step() }
   title_line(replay)
   panels.show(replay)
   log(replay)
@@ -20,6 +23,10 @@ fn handle_keys(edit replay: Replay) {
   if ui.is_pressed(:char(' '), help: "step") { replay.go_to(replay.position + 1) }
   if ui.is_pressed(:right) { replay.go_to(replay.position + 1) }
   if ui.is_pressed(:left, help: "back") { replay.go_to(replay.position - 1) }
+  if ui.is_pressed(:char('p'), help: if replay.is_playing { "pause" } else { "play" }) {
+    replay.toggle_playing()
+  }
+
   if ui.is_pressed(:home) { replay.go_to(0) }
   if ui.is_pressed(:char('v'), help: "verdict") { replay.go_to(replay.steps.size) }
   if ui.is_pressed(:end) { replay.go_to(replay.steps.size) }
@@ -41,7 +48,7 @@ fn title_line(replay: Replay) {
 fn log(replay: Replay) {
   ui.panel("Steps", height: :fill, padding: (1, 0), () => {
     if replay.position == 0 {
-      return ui.text("{replay.scenario.summary}\n\nPress Space to step.")
+      return ui.text("{replay.scenario.summary}\n\nPress Space to step, or p to play.")
     }
 
     ui.scroll_list("steps", replay.position, follows_end: true, takes_focus: false, index => {
