@@ -1,6 +1,4 @@
 // Types into the built program, PROGRAM, on a terminal of its own, and checks what it draws.
-//
-// Keep this to starting, a key or two and quitting. Test whole screens with a ui.Session.
 import exec
 import net
 import settings
@@ -29,11 +27,19 @@ fn main() {
   terminal = Exec.stream(child, :input) else panic("it has no terminal")
   var screen = tui.Pane.new(80, 24, 0)
   wait_for(terminal, edit screen, "Scenarios 17/17")
-  terminal.add("wrap".bytes)
-  wait_for(terminal, edit screen, "Scenarios 1/17")
+  terminal.add("swts\r ".bytes)
+  wait_for(terminal, edit screen, "client submits A1: 13 bytes at 1000")
+  terminal.add("p".bytes)
+  wait_for(terminal, edit screen, "ring stores 5 of A1's 13 bytes")
+  terminal.add("v".bytes)
+  wait_for(terminal, edit screen, "PASS")
   terminal.add("\x1b".bytes)
-  wait_for(terminal, edit screen, "Scenarios 17/17")
-  terminal.add("\x1b".bytes)
+  wait_for(terminal, edit screen, "Scenarios")
+
+  // This is the longest scenario, here with a planted bug.
+  terminal.add("\x15everything\t\rv".bytes)
+  wait_for(terminal, edit screen, "FAIL")
+  terminal.add("q".bytes)
 
   // Read to the end, since it can't end while the terminal's buffer is full.
   while tasks.limit_waits(10s, () => terminal.next()) is not none {}
