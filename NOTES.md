@@ -11,3 +11,15 @@
 3. No completion reports more bytes than were submitted.
 4. Every submission ends up completed, resubmitted or reported as abandoned. None is silently lost.
 5. The verdict never passes a run that broke one of those rules.
+
+Rules 1, 2 and 4 are about the correct client. A planted bug is there to break them, and rule 5 covers that.
+
+## Other rules
+- A scenario's requests lie end to end from offset 1000.
+- Writing a byte again is a duplicate, even if the value is the same.
+- A reordered completion waits until another has been reaped. If several are waiting, they come out last first.
+- A completion for a submission that isn't in flight is ignored. One that reports more than was submitted makes the client abandon the request.
+- A timeout runs from when an entry is posted, and not while it waits for a free slot.
+- A run goes on until the ring is idle, so an abandoned write may still reach storage.
+- Changing the client during a run starts that run again, or shows the new verdict if the old one was showing.
+- The exit code doesn't depend on a verdict. It's 0 after a quit, 130 after Ctrl-C and 1 if there's no terminal.
