@@ -32,6 +32,7 @@ The first three are about the correct client. The planted bugs break the rules o
 
 ## What's only tested
 - That the client and the ring together never duplicate or skip a byte, and that every run ends. This is tested on every scenario and on generated scripts. A simulation in which the two run at the same time checks the bytes at each step. The verdict also checks all four rules on every run.
+- That the client accepts the completions that it should, and gives up only when it should.
 - That the ring stores just the bytes that it reports, and storage records them.
-- The rest of the verdict: its checks of offsets, counts and lost submissions, ABANDONED, and that a good run passes.
+- The rest of the verdict: its checks of offsets, counts and lost submissions, ABANDONED, that a good run passes, and that it's handed the run's own events and storage.
 - The search, the screens and the planted bugs.

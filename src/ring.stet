@@ -10,7 +10,7 @@ pub type Delivery =
   | prompt
   | delayed(ticks: u8)
   | dropped
-  // It's held until a later completion has overtaken it.
+  // It's held until another completion has been reaped.
   | reordered
 
 // What goes wrong with one entry. By default, nothing does.
