@@ -92,6 +92,33 @@ test "Tab at a verdict shows the next client's" {
   expect user.press(left + "\t").contains("step 0/")
 }
 
+test "a lost submission fails, though all of its bytes are in storage" {
+  var user = User {}
+  screen = user.press("stall-until\rv" + "\t".repeat(6))
+  expect screen.contains("client: gives-up-quietly")
+  expect screen.contains("hello-storage  hello-storage") and screen.count("✓") == 3
+  expect screen.contains("✗ Every submission is accounted for: A2 was silently lost")
+  expect screen.contains("FAIL: a rule was broken.") and not screen.contains("PASS")
+}
+
+test "every verdict's headline agrees with the rules below it, and with the storage panel" {
+  var user = User {}
+  _ = user.press(down.repeat(each(0..17)) + "\rv")
+  for _ in 0..=Bug.all.size {
+    screen = user.press("\t")
+    has_given_up = screen.lines().any(line => line.contains("  abandoned "))
+    expected = if screen.contains("✗") {
+      "FAIL:"
+    } else if has_given_up {
+      "ABANDONED:"
+    } else {
+      "PASS:"
+    }
+
+    expect ["PASS:", "ABANDONED:", "FAIL:"].filter(word => screen.contains(word)) == [expected]
+  }
+}
+
 test "the log scrolls back, and a step returns to its end" {
   var user = User {}
   expect not user.press("everything\rv" + left).contains("client submits A1")

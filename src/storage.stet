@@ -3,6 +3,9 @@
 
 pub type Storage { pub readonly writes: Map<Int, List<u8>> = Map() }
 
+// What `written_at` returns, as a term for claims.
+pub spec fn history(storage: Storage, offset: Int) -> [u8] { storage.writes.get(offset) else [] }
+
 pub fn Storage.new() -> Storage { Storage {} }
 
 pub fn Storage.store(edit self, offset: Size, bytes: [u8]) {

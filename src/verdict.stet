@@ -2,7 +2,8 @@
 import ./bench { Event }
 import ./flight { Ending }
 import ./format { Completion, Request, Tag }
-import ./storage { Storage }
+import ./rules { holds_exactly, holds_nothing_else }
+import ./storage { Storage, history }
 
 pub table Rule  | words: Str {
   exact_offsets | "Resubmissions start at the exact offset"
@@ -46,22 +47,28 @@ pub fn Verdict.outcome(self) -> Outcome {
   if @abandoned_count > 0 { :abandoned } else { :passed }
 }
 
-// Each of the request's bytes was written exactly once.
-spec fn holds_exactly(storage: Storage, request: Request) -> Bool {
-  every index, byte in request.bytes {
-    storage.writes.get(request.offset + index) is some(written) and written == [byte]
-  }
-}
-
-spec fn holds_nothing_else(storage: Storage, requests: [Request]) -> Bool {
-  every offset, _ in storage.writes {
-    any request in requests {
-      request.offset <= offset < request.offset + request.bytes.size
-    }
-  }
+// A rule is shown as broken just when it was. The run fails just when one was, and otherwise it
+// passes unless a request was abandoned.
+pub spec fn Verdict.is_right_for(
+  self,
+  requests: [Request],
+  events: [Event],
+  storage: Storage,
+) -> Bool {
+  abandoned = range_list(0, requests.size).count(number => rules.was_abandoned(events, number))
+  is_kept = rules.keeps_all(requests, events, storage)
+  (@breach_of(:exact_offsets) is none) == rules.keeps_offsets(requests, events)
+    and (@breach_of(:exact_bytes) is none) == rules.keeps_bytes(requests, events, storage)
+    and (@breach_of(:honest_counts) is none) == rules.keeps_counts(events)
+    and (@breach_of(:nothing_lost) is none) == rules.loses_nothing(events)
+    and @abandoned_count == abandoned
+    and (@outcome() is :failed) == not is_kept
+    and (@outcome() is :passed) == (is_kept and abandoned == 0)
 }
 
 pub fn judge(requests: [Request], events: [Event], storage: Storage) -> Verdict {
+  claim result.is_right_for(requests, events, storage)
+
   // A pass means that storage holds every requested byte, written once, and nothing else.
   claim if result.outcome() is :passed {
     every request in requests { holds_exactly(storage, request) }
@@ -81,6 +88,9 @@ pub fn judge(requests: [Request], events: [Event], storage: Storage) -> Verdict 
 
 // Returns how the client said that a request ended. If it ever said "completed", it's held to that.
 pub fn ending_of(request: Size, events: [Event]) -> Ending? {
+  claim (result is not none) == rules.was_reported(events, request)
+  claim (result is some(:completed)) == rules.was_completed(events, request)
+
   var ending: Ending? = none
   for event in events {
     if event is :reported(report) and report.tag.request == request {
@@ -97,6 +107,8 @@ fn is_abandoned(request: Size, events: [Event]) -> Bool {
 }
 
 fn offset_breach(requests: [Request], events: [Event]) -> Breach? {
+  claim (result is none) == rules.keeps_offsets(requests, events)
+
   for index, event in events {
     :posted(_, :write(write)) = event else continue
     request = requests.get(write.tag.request) else return :unknown_request(write.tag)
@@ -116,11 +128,14 @@ fn bytes_stored(event: Event, request: Size) -> Int {
 
 fn storage_breach(requests: [Request], abandoned: [Bool], storage: Storage) -> Breach? {
   require abandoned.size == requests.size
-  claim if result is none {
-    every number, request in requests { abandoned[number] or holds_exactly(storage, request) }
-  }
-
-  claim if result is none { holds_nothing_else(storage, requests) }
+  claim (result is none)
+    == (holds_nothing_else(storage, requests) and every number, request in requests {
+      if abandoned[number] {
+        rules.has_no_duplicate_or_gap(storage, request)
+      } else {
+        holds_exactly(storage, request)
+      }
+    })
 
   for number, request in requests {
     if request_breach(request, storage, abandoned[number]) is some(breach) { return breach }
@@ -137,9 +152,21 @@ fn storage_breach(requests: [Request], abandoned: [Bool], storage: Storage) -> B
 
 fn request_breach(request: Request, storage: Storage, may_stop_short: Bool) -> Breach? {
   claim if not may_stop_short { (result is none) == holds_exactly(storage, request) }
+  claim if may_stop_short {
+    (result is none) == rules.has_no_duplicate_or_gap(storage, request)
+  }
 
   var first_missing: Int? = none
   for index, byte in request.bytes {
+    invariant if first_missing is some(missing) { 0 <= missing - request.offset < index }
+    invariant every done in 0..index {
+      if first_missing is some(missing) and request.offset + done >= missing {
+        history(storage, request.offset + done).is_empty()
+      } else {
+        history(storage, request.offset + done) == [request.bytes[done]]
+      }
+    }
+
     offset = request.offset + index
     match storage.written_at(offset) {
       [] => if first_missing is none { first_missing = offset }
@@ -153,6 +180,8 @@ fn request_breach(request: Request, storage: Storage, may_stop_short: Bool) -> B
 }
 
 fn count_breach(events: [Event]) -> Breach? {
+  claim (result is none) == rules.keeps_counts(events)
+
   for index, event in events {
     :reaped(completion) = event else continue
     is_covered = events[..index].any(each => {
@@ -168,6 +197,8 @@ fn count_breach(events: [Event]) -> Breach? {
 }
 
 fn lost_submission(events: [Event]) -> Breach? {
+  claim (result is none) == rules.loses_nothing(events)
+
   for index, event in events {
     :posted(_, :write(write)) = event else continue
     if not events[index + 1..].any(later => ends(later, write.tag)) { return :lost(write.tag) }

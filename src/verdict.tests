@@ -83,3 +83,20 @@ test "a request that's never submitted fails, and so does a write that nobody as
   expect judge([], run.events, run.storage).breaches()
     == [:unknown_request(tag(0)), :stray_byte(10)]
 }
+
+test "any one rule fails a run, even with every byte in place" {
+  whole = half_done().write(1, 12, "cd", 2)
+  (rule, run) = each(
+    (Rule.exact_offsets, half_done().write(1, 10, "abcd", 0).write(2, 12, "cd", 2).end(2)),
+    (Rule.honest_counts, whole.then(:reaped(Completion { tag: tag(1), count: 3 })).end(1)),
+    (Rule.nothing_lost, whole),
+  )
+
+  expect Rule.all.filter(each => run.verdict().breach_of(each) is not none) == [rule]
+  expect run.verdict().outcome() == :failed
+}
+
+test "a breach fails a run in which a request was also abandoned" {
+  run = half_done().write(1, 10, "abcd", 0).end(1, :abandoned(:no_answer))
+  expect run.breaches() == [:wrong_offset(tag(1), 10, 12)] and run.verdict().outcome() == :failed
+}

@@ -1,0 +1,115 @@
+// The rules in NOTES.md, as terms for claims. They speak only of a run's events and its storage.
+//
+// These are written apart from the verdict's code, which is proved to agree with them. Don't share
+// helpers between the two, since one slip would then change both.
+import ./bench { Event }
+import ./format { Completion, Request, Tag }
+import ./storage { Storage, history }
+
+pub spec fn keeps_all(requests: [Request], events: [Event], storage: Storage) -> Bool {
+  keeps_offsets(requests, events)
+    and keeps_bytes(requests, events, storage)
+    and keeps_counts(events)
+    and loses_nothing(events)
+}
+
+// Rule 1: each write starts at its request's offset plus the bytes that the ring has stored of it.
+pub spec fn keeps_offsets(requests: [Request], events: [Event]) -> Bool {
+  every index, event in events {
+    if event is :posted(_, :write(write)) {
+      number = write.tag.request
+      number < requests.size
+        and write.offset == requests[number].offset + bytes_served(events[..index], number)
+    }
+  }
+}
+
+pub spec fn bytes_served(events: [Event], request: Int) -> Int {
+  events.sum(event => match event {
+    :served(_, :write(write), _, completion) if write.tag.request == request => completion.count
+    else => 0
+  })
+}
+
+// Rule 2: storage holds just the requested bytes, and only an abandoned request may stop short.
+pub spec fn keeps_bytes(requests: [Request], events: [Event], storage: Storage) -> Bool {
+  holds_nothing_else(storage, requests) and every number, request in requests {
+    if was_abandoned(events, number) {
+      has_no_duplicate_or_gap(storage, request)
+    } else {
+      holds_exactly(storage, request)
+    }
+  }
+}
+
+// Each of the request's bytes was written exactly once.
+pub spec fn holds_exactly(storage: Storage, request: Request) -> Bool {
+  every index, byte in request.bytes { history(storage, request.offset + index) == [byte] }
+}
+
+// Wherever anything was written, it's the right byte, once, and all before it were written too.
+pub spec fn has_no_duplicate_or_gap(storage: Storage, request: Request) -> Bool {
+  every index, byte in request.bytes {
+    if not history(storage, request.offset + index).is_empty() {
+      history(storage, request.offset + index) == [byte]
+        and every earlier in 0..index { not history(storage, request.offset + earlier).is_empty() }
+    }
+  }
+}
+
+pub spec fn holds_nothing_else(storage: Storage, requests: [Request]) -> Bool {
+  every offset, _ in storage.writes {
+    any request in requests {
+      request.offset <= offset < request.offset + request.bytes.size
+    }
+  }
+}
+
+pub spec fn was_completed(events: [Event], request: Int) -> Bool {
+  any event in events {
+    event is :reported(report) and report.tag.request == request and report.ending is :completed
+  }
+}
+
+pub spec fn was_reported(events: [Event], request: Int) -> Bool {
+  any event in events { event is :reported(report) and report.tag.request == request }
+}
+
+// A client that ever said "completed" is held to that.
+pub spec fn was_abandoned(events: [Event], request: Int) -> Bool {
+  was_reported(events, request) and not was_completed(events, request)
+}
+
+// Rule 3: no completion reports more bytes than had been submitted under its tag.
+pub spec fn keeps_counts(events: [Event]) -> Bool {
+  every index, event in events {
+    if event is :reaped(completion) { was_submitted(events[..index], completion) }
+  }
+}
+
+pub spec fn was_submitted(events: [Event], completion: Completion) -> Bool {
+  completion.count == 0 or any event in events {
+    event is :posted(_, :write(write))
+      and write.tag == completion.tag
+      and completion.count <= write.bytes.size
+  }
+}
+
+// Rule 4: after each submission comes a resubmission, or a report on it or on a later attempt.
+pub spec fn loses_nothing(events: [Event]) -> Bool {
+  every index, event in events {
+    if event is :posted(_, :write(write)) {
+      any later in index + 1..events.size { accounts_for(events[later], write.tag) }
+    }
+  }
+}
+
+pub spec fn accounts_for(event: Event, tag: Tag) -> Bool {
+  if event is :posted(_, :write(write)) {
+    write.tag.request == tag.request and write.tag.attempt > tag.attempt
+  } else {
+    event is :reported(report)
+      and report.tag.request == tag.request
+      and report.tag.attempt >= tag.attempt
+  }
+}
