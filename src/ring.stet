@@ -1,7 +1,7 @@
 // The simulated ring. It serves entries in the order that they were posted, and injects a fault
 // into each as it's told to. Time is counted in ticks.
 import ./format { Completion, Entry, Tag, Write }
-import ./storage { Storage }
+import ./storage { Storage, has_added }
 
 pub const slot_count = 4
 
@@ -31,7 +31,7 @@ pub type Ring {
   pub readonly storage: Storage = Storage.new(),
   pub readonly resumes_at: Int = 0,
   // The completion of each write that was served, for answering queries.
-  results: List<Completion> = [],
+  pub readonly results: List<Completion> = [],
   outgoing: List<Outgoing> = [],
   // Reordered completions, which come out last first.
   held: List<Completion> = [],
@@ -41,11 +41,30 @@ pub type Ring {
   claim every completion in @results { fits_a_write(@posted, completion) }
   claim every waiting in @outgoing { fits_a_write(@posted, waiting.completion) }
   claim every completion in @held { fits_a_write(@posted, completion) }
+  // No served write is forgotten, so a query about one always gets its count.
+  claim every number in 0..@head {
+    if @posted[number] is :write(write) { @results.any(each => each.tag == write.tag) }
+  }
+  claim if queries_follow_writes(@posted) {
+    every waiting in @outgoing { @results.has(waiting.completion) }
+  }
+  claim if queries_follow_writes(@posted) {
+    every completion in @held { @results.has(completion) }
+  }
 
 // The completion reports no more bytes than were submitted under its tag.
 pub spec fn fits_a_write(posted: [Entry], completion: Completion) -> Bool {
   completion.count == 0 or any entry in posted {
     entry is :write(write) and write.tag == completion.tag and completion.count <= write.bytes.size
+  }
+}
+
+// The client has asked only about writes that it had already posted.
+pub spec fn queries_follow_writes(posted: [Entry]) -> Bool {
+  every number, entry in posted {
+    if entry is :query(tag) {
+      any earlier in 0..number { posted[earlier] is :write(write) and write.tag == tag }
+    }
   }
 }
 
@@ -74,6 +93,23 @@ pub fn Ring.can_serve(self, now: Int) -> Bool { @head < @posted.size and not @is
 // Serves the oldest entry, and returns its completion, which only `reap` hands to the client.
 pub fn Ring.serve(edit self, now: Int, fault: Fault) -> Completion {
   require @can_serve(now)
+  claim @posted == old @posted and @head == old @head + 1
+  claim result.tag == @posted[@head - 1].tag()
+
+  // A write stores just the bytes that it reports, and that's all of them unless it's cut short.
+  claim if @posted[@head - 1] is :write(write) {
+    result.count <= write.bytes.size
+      and (result.count == write.bytes.size or fault.short == result.count)
+      and has_added(old @storage, @storage, write.offset, write.bytes[..result.count])
+      and @results == old @results + [result]
+  }
+
+  // A query stores nothing, and its answer is the completion of the write that it asks about.
+  claim if @posted[@head - 1] is :query(_) {
+    identical(@storage, old @storage)
+      and @results == old @results
+      and if queries_follow_writes(@posted) { @results.has(result) }
+  }
 
   completion = match @posted[@head] {
     :write(write) => {
@@ -102,6 +138,11 @@ pub fn Ring.serve(edit self, now: Int, fault: Fault) -> Completion {
 pub fn Ring.reap(edit self, now: Int) -> Completion? {
   // No completion reports more bytes than were submitted.
   claim if result is some(completion) { fits_a_write(@posted, completion) }
+
+  // However late it comes, and even as a query's answer, it's what a served write stored.
+  claim if result is some(completion) and queries_follow_writes(@posted) {
+    @results.has(completion)
+  }
 
   index = try @outgoing.find_where(waiting => waiting.due <= now)
   completion = @outgoing.remove(index).completion
