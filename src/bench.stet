@@ -1,9 +1,13 @@
 // Runs the client against the ring under a fault script, and records each step.
+part proofs/bench
+
+import ./agreement { agree, bytes_stored }
 import ./bugs { Bug }
 import ./client { Client }
 import ./flight { Report }
 import ./format { Completion, Entry, Request }
 import ./ring { Fault, Ring }
+import ./rules
 
 // Entries are numbered from 0, in the order that they were posted.
 pub type Event =
@@ -16,6 +20,18 @@ pub type Event =
 // An event, and the ring as it left it.
 pub data Step { tick: Int, event: Event, ring: Ring }
 
+// No byte has been stored twice or skipped, and a request that's called completed is all there.
+pub spec fn Step.keeps_bytes(self, requests: [Request]) -> Bool {
+  rules.holds_nothing_else(@ring.storage, requests) and every number, request in requests {
+    rules.has_no_duplicate_or_gap(@ring.storage, request)
+      and if rules.was_completed([@event], number) { rules.holds_exactly(@ring.storage, request) }
+  }
+}
+
+pub spec fn events_of(steps: [Step]) -> [Event] { steps.map(step => step.event) }
+
+pub fn ring_after(steps: [Step]) -> Ring { steps.last()?.ring else Ring.new() }
+
 type Bench {
   bug: Bug?,
   ring: Ring = Ring.new(),
@@ -27,15 +43,36 @@ type Bench {
 // The script's nth fault goes to the nth entry, and the entries after those get none. The run goes
 // on until the ring is idle too, since a write may still be served after it has been abandoned.
 pub fn run(requests: [Request], script: [Fault], bug: Bug? = none) -> List<Step> {
+  // The steps go on until the ring has nothing left to do, so the last one has the final storage.
+  claim ring_after(result).is_idle()
+
+  // Rule 2 holds at every step, and a request that was completed stays whole.
+  claim if bug is none and rules.are_apart(requests) {
+    every step in result { step.keeps_bytes(requests) }
+  }
+
+  claim if bug is none and rules.are_apart(requests) {
+    every number, request in requests {
+      if rules.was_completed(events_of(result), number) {
+        rules.holds_exactly(ring_after(result).storage, request)
+      }
+    }
+  }
+
   var bench = Bench { bug }, client = Client.new(requests)
   while not (client.is_done() and bench.ring.is_idle()) {
+    invariant bench.bug == bug and client.requests == requests
+    invariant bench.is_sound(client)
+
     bench.post_all(edit client)
-    bench.serve_one(script)
+    bench.serve_one(script, client)
     bench.reap_all(edit client)
     bench.now += 1
   }
 
-  for report in client.close() { bench.report(report) }
+  // The client is done, so closing it leaves nothing to report.
+  unfinished = client.close()
+  prove unfinished.is_empty()
   bench.steps
 }
 
@@ -49,7 +86,13 @@ fn Bench.report(edit self, report: Report) {
 }
 
 fn Bench.post_all(edit self, edit client: Client) {
+  proved require @is_sound(client)
+  claim @is_sound(client)
+  claim client.requests == old client.requests
+
   while client.poll(@now, @ring.has_room()) is some(action) {
+    invariant @is_sound(client)
+
     match action {
       :post(entry) if @bug is some(bug) and bug.invented_answer(entry) is some(answer) =>
         @tell(edit client, answer)
@@ -63,7 +106,11 @@ fn Bench.post_all(edit self, edit client: Client) {
   }
 }
 
-fn Bench.serve_one(edit self, script: [Fault]) {
+// Only the claims look at the client.
+fn Bench.serve_one(edit self, script: [Fault], client: Client) {
+  proved require @is_sound(client)
+  claim @is_sound(client)
+
   if not @ring.can_serve(@now) { return }
   number = @ring.head
   fault = script.get(number) else Fault {}
@@ -72,7 +119,13 @@ fn Bench.serve_one(edit self, script: [Fault]) {
 }
 
 fn Bench.reap_all(edit self, edit client: Client) {
+  proved require @is_sound(client)
+  claim @is_sound(client)
+  claim client.requests == old client.requests
+
   while @ring.reap(@now) is some(completion) {
+    invariant @is_sound(client)
+
     @record(:reaped(completion))
     believed = match @bug {
       some(bug) => bug.misread(completion, @ring.posted, @reaped_count)
@@ -85,6 +138,10 @@ fn Bench.reap_all(edit self, edit client: Client) {
 }
 
 fn Bench.tell(edit self, edit client: Client, completion: Completion) {
+  proved require @is_sound(client)
+  proved require if @bug is none { @ring.results.has(completion) }
+  claim @is_sound(client)
+
   match client.receive(completion) {
     :ignored => @record(:ignored(completion))
     :resubmits(_) => {}  // This shows when it's posted.

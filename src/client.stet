@@ -9,20 +9,20 @@ pub const timeout_ticks = 8
 pub const max_queries = 3
 pub const max_empty_completions = 3
 
-unique type Pending {
-  flight: InFlight,
+pub unique type Pending {
+  pub readonly flight: InFlight,
   // This is none until the write has been posted.
-  deadline: Int? = none,
+  pub readonly deadline: Int? = none,
   queries: Size = 0,
   // How many of the request's completions in a row have stored nothing.
   empty_completions: Size = 0,
 } must finish
 
 pub unique type Client {
-  pending: List<Pending>,
+  pub readonly pending: List<Pending>,
   // The history that the claims speak of: what was asked, each partial completion that led to a
   // resubmission, and the tag of each write that was posted.
-  requests: ProofOnly<List<Request>>,
+  pub readonly requests: ProofOnly<List<Request>>,
   partials: ProofOnly<List<Completion>> = proof_only([]),
   posted: ProofOnly<List<Tag>> = proof_only([]),
 } must finish
@@ -70,6 +70,7 @@ pub type Reaction =
 pub fn Client.new(requests: [Request]) -> Client {
   claim result.requests == requests and result.partials.is_empty() and result.posted.is_empty()
   claim every number in 0..requests.size { result.has_in_flight(number) }
+  claim every each in result.pending { each.deadline is none }
 
   var pending = List<Pending>()
   for number, request in requests {
@@ -175,6 +176,7 @@ pub fn Client.receive(edit self, completion: Completion) -> Reaction {
 
 // Abandons whatever is still in flight.
 pub fn Client.close(take self) -> List<Report> {
+  claim result.size == (old @pending).size
   claim every request: Int {
     if (old self).has_in_flight(request) { result.any(report => report.tag.request == request) }
   }

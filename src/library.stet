@@ -2,6 +2,7 @@
 import extra/fuzzy
 import ./format { Request }
 import ./ring { Fault }
+import ./rules
 
 // It isn't 0, so that an offset in storage can't be mistaken for a position in a request.
 const first_offset = 1000
@@ -16,6 +17,10 @@ pub data Scenario {
 
 // Each request begins where the last one ends, so a write that overruns hits its neighbor.
 pub fn Scenario.requests(self) -> List<Request> {
+  claim rules.are_apart(result)
+  claim result.size == @payloads.size
+  claim every number, payload in @payloads { result[number].bytes == payload.bytes }
+
   var requests = List<Request>(), offset: Size = first_offset
   for payload in @payloads {
     requests.push(Request { offset, bytes: payload.bytes })

@@ -1,5 +1,5 @@
 // A finished run, and how much of it the user has stepped through.
-import ./bench { Event, Step }
+import ./bench { Event, Step, ring_after }
 import ./bugs { Bug }
 import ./format { Request }
 import ./library { Scenario }
@@ -24,8 +24,6 @@ pub fn Replay.new(take scenario: Scenario, bug: Bug?) -> Replay {
   judged = verdict.judge(requests, steps.map(step => step.event), ring_after(steps).storage)
   Replay { scenario, bug, requests, steps, verdict: judged }
 }
-
-fn ring_after(steps: [Step]) -> Ring { steps.last()?.ring else Ring.new() }
 
 // Pauses, and goes no further than either end of the run.
 pub fn Replay.go_to(edit self, position: Int) {

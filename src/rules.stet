@@ -65,6 +65,17 @@ pub spec fn holds_nothing_else(storage: Storage, requests: [Request]) -> Bool {
   }
 }
 
+// No two requests are for the same byte of storage. Rule 2 couldn't hold otherwise.
+pub spec fn are_apart(requests: [Request]) -> Bool {
+  every i, one in requests {
+    every j, other in requests {
+      i == j
+        or one.offset + one.bytes.size <= other.offset
+        or other.offset + other.bytes.size <= one.offset
+    }
+  }
+}
+
 pub spec fn was_completed(events: [Event], request: Int) -> Bool {
   any event in events {
     event is :reported(report) and report.tag.request == request and report.ending is :completed
