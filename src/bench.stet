@@ -59,6 +59,10 @@ pub fn run(requests: [Request], script: [Fault], bug: Bug? = none) -> List<Step>
     }
   }
 
+  // Rule 4, and what it's for: the client's user hears how each request ended.
+  claim if bug is none { rules.loses_nothing(events_of(result)) }
+  claim if bug is none { rules.reports_each_once(requests, events_of(result)) }
+
   var bench = Bench { bug }, client = Client.new(requests)
   while not (client.is_done() and bench.ring.is_idle()) {
     invariant bench.bug == bug and client.requests == requests
@@ -100,8 +104,18 @@ fn Bench.post_all(edit self, edit client: Client) {
         number = @ring.posted.size
         @ring.post(entry)
         @record(:posted(number, entry))
+        prove if @bug is none { agree(client, @ring) }
+        prove if @bug is none { bytes_are_right(@steps, @ring, client.requests) }
+        prove if @bug is none { reports_are_right(events_of(@steps), client) }
+        prove if @bug is none { nothing_is_lost(events_of(@steps), client) }
       }
-      :report(report) => @report(report)
+      :report(report) => {
+        @report(report)
+        prove if @bug is none { agree(client, @ring) }
+        prove if @bug is none { bytes_are_right(@steps, @ring, client.requests) }
+        prove if @bug is none { reports_are_right(events_of(@steps), client) }
+        prove if @bug is none { nothing_is_lost(events_of(@steps), client) }
+      }
     }
   }
 }

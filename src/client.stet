@@ -53,7 +53,7 @@ spec fn is_past(tag: Tag, current: Tag) -> Bool {
   tag.request != current.request or tag.attempt < current.attempt
 }
 
-spec fn Client.has_in_flight(self, request: Int) -> Bool {
+pub spec fn Client.has_in_flight(self, request: Int) -> Bool {
   any each in @pending { each.flight.tag.request == request }
 }
 

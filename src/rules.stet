@@ -115,6 +115,17 @@ pub spec fn loses_nothing(events: [Event]) -> Bool {
   }
 }
 
+// Each request has exactly one report, and there's none for anything else.
+pub spec fn reports_each_once(requests: [Request], events: [Event]) -> Bool {
+  every number: Int {
+    report_count(events, number) == if 0 <= number < requests.size { 1 } else { 0 }
+  }
+}
+
+pub spec fn report_count(events: [Event], request: Int) -> Int {
+  events.count(event => event is :reported(report) and report.tag.request == request)
+}
+
 pub spec fn accounts_for(event: Event, tag: Tag) -> Bool {
   if event is :posted(_, :write(write)) {
     write.tag.request == tag.request and write.tag.attempt > tag.attempt

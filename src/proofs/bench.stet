@@ -4,7 +4,10 @@ part of bench
 spec fn Bench.is_sound(self, client: Client) -> Bool {
   is_recorded(@steps, @ring)
     and if @bug is none {
-      agree(client, @ring) and bytes_are_right(@steps, @ring, client.requests)
+      agree(client, @ring)
+        and bytes_are_right(@steps, @ring, client.requests)
+        and reports_are_right(events_of(@steps), client)
+        and nothing_is_lost(events_of(@steps), client)
     }
 }
 
@@ -22,4 +25,25 @@ spec fn bytes_are_right(steps: [Step], ring: Ring, requests: [Request]) -> Bool 
         bytes_stored(ring, number) == request.bytes.size
       }
     }
+}
+
+// Each request is either in flight or has had its one report.
+spec fn reports_are_right(events: [Event], client: Client) -> Bool {
+  every number: Int {
+    has_ended = 0 <= number < client.requests.size and not client.has_in_flight(number)
+    rules.report_count(events, number) == if has_ended { 1 } else { 0 }
+  }
+}
+
+// Each submission has been accounted for, or else it or a later attempt is in flight.
+spec fn nothing_is_lost(events: [Event], client: Client) -> Bool {
+  every index, event in events {
+    if event is :posted(_, :write(write)) {
+      (any later in index + 1..events.size { rules.accounts_for(events[later], write.tag) })
+        or any each in client.pending {
+          each.flight.tag.request == write.tag.request
+            and each.flight.tag.attempt >= write.tag.attempt
+        }
+    }
+  }
 }
