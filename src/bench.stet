@@ -30,6 +30,16 @@ pub spec fn Step.keeps_bytes(self, requests: [Request]) -> Bool {
 
 pub spec fn events_of(steps: [Step]) -> [Event] { steps.map(step => step.event) }
 
+// The events have every entry that was posted, and account for every byte that was stored.
+pub spec fn tells_all(events: [Event], ring: Ring) -> Bool {
+  (every entry in ring.posted {
+    any event in events { event is :posted(_, each) and each == entry }
+  })
+    and every request: Int {
+      rules.bytes_served(events, request) == bytes_stored(ring, request)
+    }
+}
+
 pub fn ring_after(steps: [Step]) -> Ring { steps.last()?.ring else Ring.new() }
 
 type Bench {
@@ -45,6 +55,7 @@ type Bench {
 pub fn run(requests: [Request], script: [Fault], bug: Bug? = none) -> List<Step> {
   // The steps go on until the ring has nothing left to do, so the last one has the final storage.
   claim ring_after(result).is_idle()
+  claim tells_all(events_of(result), ring_after(result))
 
   // Rule 2 holds at every step, and a request that was completed stays whole.
   claim if bug is none and rules.are_apart(requests) {
@@ -59,9 +70,17 @@ pub fn run(requests: [Request], script: [Fault], bug: Bug? = none) -> List<Step>
     }
   }
 
+  // Rule 3 is the ring's, so it holds for any client.
+  claim rules.keeps_counts(events_of(result))
+
   // Rule 4, and what it's for: the client's user hears how each request ended.
   claim if bug is none { rules.loses_nothing(events_of(result)) }
   claim if bug is none { rules.reports_each_once(requests, events_of(result)) }
+
+  // So the correct client keeps all four rules, whatever the script does.
+  claim if bug is none and rules.are_apart(requests) {
+    rules.keeps_all(requests, events_of(result), ring_after(result).storage)
+  }
 
   var bench = Bench { bug }, client = Client.new(requests)
   while not (client.is_done() and bench.ring.is_idle()) {
@@ -77,6 +96,14 @@ pub fn run(requests: [Request], script: [Fault], bug: Bug? = none) -> List<Step>
   // The client is done, so closing it leaves nothing to report.
   unfinished = client.close()
   prove unfinished.is_empty()
+  prove if bug is none {
+    every number in 0..requests.size { rules.was_reported(events_of(bench.steps), number) }
+  } by {
+    prove every number in 0..requests.size {
+      rules.report_count(events_of(bench.steps), number) == 1
+    }
+  }
+
   bench.steps
 }
 
@@ -104,14 +131,20 @@ fn Bench.post_all(edit self, edit client: Client) {
         number = @ring.posted.size
         @ring.post(entry)
         @record(:posted(number, entry))
+        prove is_recorded(@steps, @ring)
+        prove rules.keeps_counts(events_of(@steps))
         prove if @bug is none { agree(client, @ring) }
+        prove if @bug is none { rules.keeps_offsets(client.requests, events_of(@steps)) }
         prove if @bug is none { bytes_are_right(@steps, @ring, client.requests) }
         prove if @bug is none { reports_are_right(events_of(@steps), client) }
         prove if @bug is none { nothing_is_lost(events_of(@steps), client) }
       }
       :report(report) => {
         @report(report)
+        prove is_recorded(@steps, @ring)
+        prove rules.keeps_counts(events_of(@steps))
         prove if @bug is none { agree(client, @ring) }
+        prove if @bug is none { rules.keeps_offsets(client.requests, events_of(@steps)) }
         prove if @bug is none { bytes_are_right(@steps, @ring, client.requests) }
         prove if @bug is none { reports_are_right(events_of(@steps), client) }
         prove if @bug is none { nothing_is_lost(events_of(@steps), client) }
@@ -129,7 +162,15 @@ fn Bench.serve_one(edit self, script: [Fault], client: Client) {
   number = @ring.head
   fault = script.get(number) else Fault {}
   completion = @ring.serve(@now, fault)
+  prove if @bug is none { agreement.is_orderly(@ring, client.requests) }
+  prove if @bug is none { agree(client, @ring) }
   @record(:served(number, @ring.posted[number], fault, completion))
+  prove is_recorded(@steps, @ring)
+  prove rules.keeps_counts(events_of(@steps))
+  prove if @bug is none { rules.keeps_offsets(client.requests, events_of(@steps)) }
+  prove if @bug is none { bytes_are_right(@steps, @ring, client.requests) }
+  prove if @bug is none { reports_are_right(events_of(@steps), client) }
+  prove if @bug is none { nothing_is_lost(events_of(@steps), client) }
 }
 
 fn Bench.reap_all(edit self, edit client: Client) {

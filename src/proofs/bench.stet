@@ -2,18 +2,26 @@
 part of bench
 
 spec fn Bench.is_sound(self, client: Client) -> Bool {
+  events = events_of(@steps)
   is_recorded(@steps, @ring)
+    and rules.keeps_counts(events)
     and if @bug is none {
       agree(client, @ring)
+        and rules.keeps_offsets(client.requests, events)
         and bytes_are_right(@steps, @ring, client.requests)
-        and reports_are_right(events_of(@steps), client)
-        and nothing_is_lost(events_of(@steps), client)
+        and reports_are_right(events, client)
+        and nothing_is_lost(events, client)
     }
 }
 
 // The steps leave out nothing that the ring did, whichever client is running.
 spec fn is_recorded(steps: [Step], ring: Ring) -> Bool {
-  if steps.last() is some(last) { identical(last.ring, ring) } else { identical(ring, Ring.new()) }
+  tells_all(events_of(steps), ring)
+    and if steps.last() is some(last) {
+      identical(last.ring, ring)
+    } else {
+      identical(ring, Ring.new())
+    }
 }
 
 spec fn bytes_are_right(steps: [Step], ring: Ring, requests: [Request]) -> Bool {
