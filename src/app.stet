@@ -11,6 +11,8 @@ pub type App {
   // The picker is shown while this is none.
   replay: Replay? = none,
 }
+  // The run on screen is by the client that's chosen.
+  claim if @replay is some(current) { current.bug == @bug }
 
 pub fn App.new() -> App { App {} }
 

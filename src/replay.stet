@@ -1,9 +1,10 @@
 // A finished run, and how much of it the user has stepped through.
-import ./bench { Event, Step, ring_after }
+import ./bench { Event, Step, events_of, ring_after }
 import ./bugs { Bug }
 import ./format { Request }
 import ./library { Scenario }
 import ./ring { Ring }
+import ./rules
 import ./verdict { Verdict }
 
 pub type Replay {
@@ -17,8 +18,25 @@ pub type Replay {
   pub readonly is_playing: Bool = false,
 }
   claim @position <= @steps.size
+  // The verdict is that of these steps, whichever client ran.
+  claim @verdict.is_right_for(@requests, events_of(@steps), ring_after(@steps).storage)
+  // What the user is shown of the correct client.
+  claim if @bug is none { @verdict.outcome() is not :failed }
+  claim if @bug is none { rules.reports_each_once(@requests, events_of(@steps)) }
+  claim if @bug is none {
+    every step in @steps { step.keeps_bytes(@requests) }
+  }
+  // Moving through a run never changes it.
+  claim every method {
+    identical(self, Replay { ..old self, position: @position, is_playing: @is_playing })
+  }
 
 pub fn Replay.new(take scenario: Scenario, bug: Bug?) -> Replay {
+  // It's the whole run of this scenario, with this client.
+  claim result.scenario == old scenario and result.bug == bug
+  claim result.requests == result.scenario.requests()
+  claim identical(result.steps, bench.run(result.requests, result.scenario.script, bug))
+
   requests = scenario.requests()
   steps = bench.run(requests, scenario.script, bug)
   judged = verdict.judge(requests, steps.map(step => step.event), ring_after(steps).storage)
