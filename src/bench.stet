@@ -53,6 +53,8 @@ type Bench {
 // The script's nth fault goes to the nth entry, and the entries after those get none. The run goes
 // on until the ring is idle too, since a write may still be served after it has been abandoned.
 pub fn run(requests: [Request], script: [Fault], bug: Bug? = none) -> List<Step> {
+  claim terminates
+
   // The steps go on until the ring has nothing left to do, so the last one has the final storage.
   claim ring_after(result).is_idle()
   claim tells_all(events_of(result), ring_after(result))
@@ -86,6 +88,7 @@ pub fn run(requests: [Request], script: [Fault], bug: Bug? = none) -> List<Step>
   while not (client.is_done() and bench.ring.is_idle()) {
     invariant bench.bug == bug and client.requests == requests
     invariant bench.is_sound(client)
+    decreases (bench.moves_left(client), bench.ticks_to_wait(client))
 
     bench.post_all(edit client)
     bench.serve_one(script, client)
@@ -120,8 +123,15 @@ fn Bench.post_all(edit self, edit client: Client) {
   proved require @is_sound(client)
   claim @is_sound(client)
   claim client.requests == old client.requests
+  claim @moves_left(client) < (old self).moves_left(old client)
+    or identical(@ring, old @ring)
+      and identical(client, old client)
+      and if @ring.has_room() { client.is_waiting(@now) }
 
   while client.poll(@now, @ring.has_room()) is some(action) {
+    decreases client.moves_left()
+    invariant @moves_left(client) < (old self).moves_left(old client)
+      or identical(@ring, old @ring) and identical(client, old client)
     invariant @is_sound(client)
 
     match action {
@@ -157,6 +167,8 @@ fn Bench.post_all(edit self, edit client: Client) {
 fn Bench.serve_one(edit self, script: [Fault], client: Client) {
   proved require @is_sound(client)
   claim @is_sound(client)
+  claim @ring.moves_left() < (old @ring).moves_left()
+    or identical(@ring, old @ring) and not @ring.can_serve(@now)
 
   if not @ring.can_serve(@now) { return }
   number = @ring.head
@@ -177,8 +189,15 @@ fn Bench.reap_all(edit self, edit client: Client) {
   proved require @is_sound(client)
   claim @is_sound(client)
   claim client.requests == old client.requests
+  claim @moves_left(client) < (old self).moves_left(old client)
+    or identical(@ring, old @ring)
+      and identical(client, old client)
+      and if @ring.some_due_time() is some(due) { @now < due }
 
   while @ring.reap(@now) is some(completion) {
+    decreases @ring.moves_left()
+    invariant @moves_left(client) < (old self).moves_left(old client)
+      or identical(@ring, old @ring) and identical(client, old client)
     invariant @is_sound(client)
 
     @record(:reaped(completion))
@@ -196,6 +215,7 @@ fn Bench.tell(edit self, edit client: Client, completion: Completion) {
   proved require @is_sound(client)
   proved require if @bug is none { @ring.results.has(completion) }
   claim @is_sound(client)
+  claim client.moves_left() <= (old client).moves_left()
 
   match client.receive(completion) {
     :ignored => @record(:ignored(completion))

@@ -17,6 +17,7 @@ pub unique type Pending {
   // How many of the request's completions in a row have stored nothing.
   empty_completions: Size = 0,
 } must finish
+  claim @queries <= max_queries and @empty_completions < max_empty_completions
 
 pub unique type Client {
   pub readonly pending: List<Pending>,
@@ -55,6 +56,23 @@ spec fn is_past(tag: Tag, current: Tag) -> Bool {
 
 pub spec fn Client.has_in_flight(self, request: Int) -> Bool {
   any each in @pending { each.flight.tag.request == request }
+}
+
+// Every move by the client makes this smaller. A submission is good for one write and its queries,
+// and there can only be so many submissions before each byte is stored.
+pub spec fn Client.moves_left(self) -> Int {
+  claim result >= 0
+
+  @pending.sum(each => {
+    submissions = max_empty_completions * (each.flight.size() + 1) - each.empty_completions
+    writes = if each.deadline is none { 1 } else { 0 }
+    (max_queries + 2) * submissions + writes + max_queries - each.queries
+  })
+}
+
+// Everything in flight has been posted, and has yet to time out.
+pub spec fn Client.is_waiting(self, now: Int) -> Bool {
+  every each in @pending { each.deadline is some(at) and now < at }
 }
 
 pub type Action = post(Entry) | report(Report)
@@ -112,6 +130,13 @@ pub fn Client.poll(edit self, now: Int, has_room: Bool) -> Action? {
   claim if result is some(:report(report)) { report.ending is not :completed }
   claim @requests == old @requests and @partials == old @partials
 
+  // It doesn't sit still while there's room and something is due, and it can't act forever.
+  claim if result is none {
+    identical(self, old self) and if has_room { @is_waiting(now) }
+  } else {
+    @moves_left() < (old self).moves_left()
+  }
+
   if @pending.find_where(each => each.is_due(now) and each.queries == max_queries) is some(index) {
     Pending { flight, .. } = @pending.remove(index)
     return :report(flight.abandon(:no_answer))
@@ -156,6 +181,11 @@ pub fn Client.receive(edit self, completion: Completion) -> Reaction {
   }
 
   claim @requests == old @requests and @posted == old @posted
+  claim if result is :ignored {
+    identical(self, old self)
+  } else {
+    @moves_left() < (old self).moves_left()
+  }
 
   Completion { tag, count } = completion
   index = @pending.find_where(each => each.flight.tag == tag and each.deadline is not none)

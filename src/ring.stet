@@ -157,3 +157,11 @@ pub fn Ring.undelivered(self) -> List<Completion> {
 
 // Nothing more will happen unless an entry is posted.
 pub fn Ring.is_idle(self) -> Bool { @head == @posted.size and @outgoing.is_empty() }
+
+// Serving an entry or reaping a completion makes this smaller.
+pub spec fn Ring.moves_left(self) -> Int {
+  2 * (@posted.size - @head) + @outgoing.size + @held.size
+}
+
+// When one of the completions that are on their way will be ready.
+pub spec fn Ring.some_due_time(self) -> Int? { @outgoing.first()?.due }

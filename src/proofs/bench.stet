@@ -55,3 +55,16 @@ spec fn nothing_is_lost(events: [Event], client: Client) -> Bool {
     }
   }
 }
+
+// A run ends, because each tick either uses up a move or brings one nearer. A post gives the ring
+// two more moves, so the client's count for three.
+spec fn Bench.moves_left(self, client: Client) -> Int {
+  3 * client.moves_left() + @ring.moves_left()
+}
+
+spec fn Bench.ticks_to_wait(self, client: Client) -> Int {
+  deadline = if client.pending.first() is some(first) { first.deadline else @now } else { @now }
+  max(deadline - @now, 0)
+    + max(@ring.resumes_at - @now, 0)
+    + max((@ring.some_due_time() else @now) - @now, 0)
+}
