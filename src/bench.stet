@@ -222,4 +222,13 @@ fn Bench.tell(edit self, edit client: Client, completion: Completion) {
     :resubmits(_) => {}  // This shows when it's posted.
     :report(report) => @report(report)
   }
+
+  // One part of `is_sound` at a time, which is much quicker to prove than all at once.
+  prove is_recorded(@steps, @ring)
+  prove rules.keeps_counts(events_of(@steps))
+  prove if @bug is none { agree(client, @ring) }
+  prove if @bug is none { rules.keeps_offsets(client.requests, events_of(@steps)) }
+  prove if @bug is none { bytes_are_right(@steps, @ring, client.requests) }
+  prove if @bug is none { reports_are_right(events_of(@steps), client) }
+  prove if @bug is none { nothing_is_lost(events_of(@steps), client) }
 }

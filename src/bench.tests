@@ -88,6 +88,22 @@ test "two faults that the ring recovers from never make the client give up" {
   expect outcome(requests, script) == :passed
 }
 
+// A client that abandoned everything would keep all four rules, so this asks for more.
+type SomeBytes = Size where 1 <= it <= 4
+
+test "short writes alone never make the client give up" (
+  payloads: List<Text>,
+  cuts: List<SomeBytes?>,
+) {
+  script = cuts.map(cut => Fault { short: cut.map(count => Size(count)) })
+  expect outcome(requests_for(payloads), script) == :passed
+}
+
+test "many requests pass, though each write stores one byte" {
+  requests = List.filled_by(30, number => Request { offset: number * 3, bytes: "abc".bytes })
+  expect outcome(requests, List.filled(90, Fault { short: 1 })) == :passed
+}
+
 fn outcome(requests: [Request], script: [Fault]) -> verdict.Outcome {
   steps = run(requests, script)
   storage = steps.last()?.ring.storage else Storage.new()

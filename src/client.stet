@@ -18,6 +18,7 @@ pub unique type Pending {
   empty_completions: Size = 0,
 } must finish
   claim @queries <= max_queries and @empty_completions < max_empty_completions
+  claim @deadline is not none or @queries == 0
 
 pub unique type Client {
   pub readonly pending: List<Pending>,
@@ -53,6 +54,8 @@ spec fn bytes_completed(partials: [Completion], request: Int) -> Int {
 spec fn is_past(tag: Tag, current: Tag) -> Bool {
   tag.request != current.request or tag.attempt < current.attempt
 }
+
+spec fn Pending.awaits(self, tag: Tag) -> Bool { @flight.tag == tag and @deadline is not none }
 
 pub spec fn Client.has_in_flight(self, request: Int) -> Bool {
   any each in @pending { each.flight.tag.request == request }
@@ -127,7 +130,16 @@ pub fn Client.poll(edit self, now: Int, has_room: Bool) -> Action? {
     }
   }
 
-  claim if result is some(:report(report)) { report.ending is not :completed }
+  // It gives up only on a submission whose last query has timed out.
+  claim if result is some(:report(report)) {
+    report.ending is :abandoned(:no_answer) and any each in old @pending {
+      each.flight.tag == report.tag
+        and each.queries == max_queries
+        and each.deadline is some(at)
+        and at <= now
+    }
+  }
+
   claim @requests == old @requests and @partials == old @partials
 
   // It doesn't sit still while there's room and something is due, and it can't act forever.
@@ -158,6 +170,20 @@ pub fn Client.poll(edit self, now: Int, has_room: Bool) -> Action? {
 }
 
 pub fn Client.receive(edit self, completion: Completion) -> Reaction {
+  // It acts on every completion for a posted submission, and gives up only if it has to.
+  claim (result is :ignored) == not any each in old @pending { each.awaits(completion.tag) }
+  claim every each in old @pending {
+    if each.awaits(completion.tag) {
+      count = completion.count
+      is_stuck = count == 0 and each.empty_completions + 1 == max_empty_completions
+      if count == each.flight.size() {
+        result is :report(report) and report.ending is :completed
+      } else {
+        (result is :resubmits(_)) == (count < each.flight.size() and not is_stuck)
+      }
+    }
+  }
+
   // No completion counts twice.
   claim if result is :resubmits(_) {
     (old @partials).all(partial => partial.tag != completion.tag)
