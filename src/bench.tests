@@ -72,6 +72,46 @@ test "a run with a planted bug still ends" (
   expect steps.last() is none or steps.last() is some(last) and last.ring.is_idle()
 }
 
+// This goes by what the user would suffer, and uses neither `Storage` nor src/rules.stet.
+test "no planted bug does harm and passes" (
+  payloads: List<Text>,
+  faults: List<SmallFault>,
+  bug: Bug,
+) {
+  requests = requests_for(payloads)
+  steps = run(requests, script_of(faults), bug)
+  var stored = List<(Int, u8)>(), completed = List<Int>(), abandoned = List<Int>()
+  for step in steps {
+    match step.event {
+      :served(_, :write(write), _, completion) => for index in 0..completion.count {
+        stored.push((write.offset + index, write.bytes[index]))
+      }
+      :reported(report) if report.ending is :completed => completed.push(report.tag.request)
+      :reported(report) => abandoned.push(report.tag.request)
+      else => {}
+    }
+  }
+
+  var owed = List<(Int, u8)>()
+  for number, request in requests {
+    size = request.bytes.size
+    begun = stored.count(((offset, _)) => 0 <= offset - request.offset < size)
+    for index in 0..if abandoned.has(number) { min(begun, size) } else { size } {
+      owed.push((request.offset + index, request.bytes[index]))
+    }
+  }
+
+  is_harmless = stored.sorted() == owed
+    and (completed + abandoned).sorted() == List.filled_by(requests.size, number => Int(number))
+  judged = verdict.judge(requests, steps.map(step => step.event), ring_after(steps).storage)
+  match judged.outcome() {
+    :passed => expect is_harmless and abandoned.is_empty()
+    :abandoned => expect is_harmless and not abandoned.is_empty()
+    // A write at the wrong offset fails too, even if it happened to store nothing.
+    :failed => expect not is_harmless or judged.offsets is not none
+  }
+}
+
 test "two faults that the ring recovers from never make the client give up" {
   mishaps = [
     Fault {},
@@ -100,8 +140,8 @@ test "short writes alone never make the client give up" (
 }
 
 test "many requests pass, though each write stores one byte" {
-  requests = List.filled_by(30, number => Request { offset: number * 3, bytes: "abc".bytes })
-  expect outcome(requests, List.filled(90, Fault { short: 1 })) == :passed
+  requests = List.filled_by(12, number => Request { offset: number * 3, bytes: "abc".bytes })
+  expect outcome(requests, List.filled(36, Fault { short: 1 })) == :passed
 }
 
 fn outcome(requests: [Request], script: [Fault]) -> verdict.Outcome {

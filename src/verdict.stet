@@ -76,6 +76,27 @@ pub fn judge(requests: [Request], events: [Event], storage: Storage) -> Verdict 
 
   claim if result.outcome() is :passed { holds_nothing_else(storage, requests) }
 
+  // ABANDONED means that the client said it gave up, and has still done storage no harm.
+  claim if result.outcome() is :abandoned {
+    (any number in 0..requests.size { rules.was_abandoned(events, number) })
+      and every request in requests { rules.has_no_duplicate_or_gap(storage, request) }
+  }
+
+  // Only a FAIL can leave the client's user with no word on a request that reached the ring.
+  claim if result.outcome() is not :failed {
+    every event in events {
+      if event is :posted(_, :write(write)) { rules.was_reported(events, write.tag.request) }
+    }
+  } by {
+    prove every index in 0..events.size {
+      if rules.loses_nothing(events) and events[index] is :posted(_, :write(write)) {
+        rules.was_reported(events, write.tag.request)
+      }
+    } by {
+      rules.ends_in_a_report(events, index)
+    }
+  }
+
   abandoned = List.filled_by(requests.size, number => is_abandoned(number, events))
   Verdict {
     offsets: offset_breach(requests, events),
