@@ -55,7 +55,7 @@ type Bench {
 pub fn run(requests: [Request], script: [Fault], bug: Bug? = none) -> List<Step> {
   claim terminates
 
-  // The steps go on until the ring has nothing left to do, so the last one has the final storage.
+  // The steps leave nothing out, and go on until the ring has nothing left to do.
   claim ring_after(result).is_idle()
   claim tells_all(events_of(result), ring_after(result))
 
@@ -140,24 +140,16 @@ fn Bench.post_all(edit self, edit client: Client) {
       :post(entry) => {
         number = @ring.posted.size
         @ring.post(entry)
+        spec earlier = @steps
         @record(:posted(number, entry))
-        prove is_recorded(@steps, @ring)
-        prove rules.keeps_counts(events_of(@steps))
-        prove if @bug is none { agree(client, @ring) }
-        prove if @bug is none { rules.keeps_offsets(client.requests, events_of(@steps)) }
-        prove if @bug is none { bytes_are_right(@steps, @ring, client.requests) }
-        prove if @bug is none { reports_are_right(events_of(@steps), client) }
-        prove if @bug is none { nothing_is_lost(events_of(@steps), client) }
+        proof one_more_step(earlier, @steps, client)
+        proof sound_by_parts(self, client)
       }
       :report(report) => {
+        spec earlier = @steps
         @report(report)
-        prove is_recorded(@steps, @ring)
-        prove rules.keeps_counts(events_of(@steps))
-        prove if @bug is none { agree(client, @ring) }
-        prove if @bug is none { rules.keeps_offsets(client.requests, events_of(@steps)) }
-        prove if @bug is none { bytes_are_right(@steps, @ring, client.requests) }
-        prove if @bug is none { reports_are_right(events_of(@steps), client) }
-        prove if @bug is none { nothing_is_lost(events_of(@steps), client) }
+        proof one_more_step(earlier, @steps, client)
+        proof sound_by_parts(self, client)
       }
     }
   }
@@ -176,13 +168,10 @@ fn Bench.serve_one(edit self, script: [Fault], client: Client) {
   completion = @ring.serve(@now, fault)
   prove if @bug is none { agreement.is_orderly(@ring, client.requests) }
   prove if @bug is none { agree(client, @ring) }
+  spec earlier = @steps
   @record(:served(number, @ring.posted[number], fault, completion))
-  prove is_recorded(@steps, @ring)
-  prove rules.keeps_counts(events_of(@steps))
-  prove if @bug is none { rules.keeps_offsets(client.requests, events_of(@steps)) }
-  prove if @bug is none { bytes_are_right(@steps, @ring, client.requests) }
-  prove if @bug is none { reports_are_right(events_of(@steps), client) }
-  prove if @bug is none { nothing_is_lost(events_of(@steps), client) }
+  proof one_more_step(earlier, @steps, client)
+  proof sound_by_parts(self, client)
 }
 
 fn Bench.reap_all(edit self, edit client: Client) {
@@ -223,12 +212,5 @@ fn Bench.tell(edit self, edit client: Client, completion: Completion) {
     :report(report) => @report(report)
   }
 
-  // One part of `is_sound` at a time, which is much quicker to prove than all at once.
-  prove is_recorded(@steps, @ring)
-  prove rules.keeps_counts(events_of(@steps))
-  prove if @bug is none { agree(client, @ring) }
-  prove if @bug is none { rules.keeps_offsets(client.requests, events_of(@steps)) }
-  prove if @bug is none { bytes_are_right(@steps, @ring, client.requests) }
-  prove if @bug is none { reports_are_right(events_of(@steps), client) }
-  prove if @bug is none { nothing_is_lost(events_of(@steps), client) }
+  proof sound_by_parts(self, client)
 }

@@ -78,6 +78,15 @@ pub spec fn Client.is_waiting(self, now: Int) -> Bool {
   every each in @pending { each.deadline is some(at) and now < at }
 }
 
+// This submission is in flight, or a resubmission of it is.
+pub spec fn Client.is_pursuing(self, tag: Tag) -> Bool {
+  any each in @pending { covers(each.flight.tag, tag) }
+}
+
+pub spec fn covers(later: Tag, tag: Tag) -> Bool {
+  later.request == tag.request and later.attempt >= tag.attempt
+}
+
 pub type Action = post(Entry) | report(Report)
 
 // What the client makes of a completion.
@@ -127,6 +136,19 @@ pub fn Client.poll(edit self, now: Int, has_room: Bool) -> Action? {
   claim every request: Int {
     if (old self).has_in_flight(request) {
       @has_in_flight(request) or result is some(:report(report)) and report.tag.request == request
+    }
+  }
+
+  claim every tag: Tag {
+    if (old self).is_pursuing(tag) {
+      @is_pursuing(tag) or result is some(:report(report)) and covers(report.tag, tag)
+    }
+  }
+
+  // Giving up on one request leaves the others alone.
+  claim if result is some(:report(_)) {
+    every each in @pending {
+      any before in old @pending { identical(each, before) }
     }
   }
 
@@ -203,6 +225,12 @@ pub fn Client.receive(edit self, completion: Completion) -> Reaction {
   claim every request: Int {
     if (old self).has_in_flight(request) {
       @has_in_flight(request) or result is :report(report) and report.tag.request == request
+    }
+  }
+
+  claim every tag: Tag {
+    if (old self).is_pursuing(tag) {
+      @is_pursuing(tag) or result is :report(report) and covers(report.tag, tag)
     }
   }
 

@@ -15,12 +15,14 @@ pub spec fn keeps_all(requests: [Request], events: [Event], storage: Storage) ->
 
 // Rule 1: each write starts at its request's offset plus the bytes that the ring has stored of it.
 pub spec fn keeps_offsets(requests: [Request], events: [Event]) -> Bool {
-  every index, event in events {
-    if event is :posted(_, :write(write)) {
-      number = write.tag.request
-      number < requests.size
-        and write.offset == requests[number].offset + bytes_served(events[..index], number)
-    }
+  every index, event in events { is_at_exact_offset(event, requests, events[..index]) }
+}
+
+pub spec fn is_at_exact_offset(event: Event, requests: [Request], earlier: [Event]) -> Bool {
+  if event is :posted(_, :write(write)) {
+    number = write.tag.request
+    number < requests.size
+      and write.offset == requests[number].offset + bytes_served(earlier, number)
   }
 }
 

@@ -14,6 +14,18 @@ spec fn Bench.is_sound(self, client: Client) -> Bool {
     }
 }
 
+// Proving one part at a time is much quicker than proving them all at once.
+proof fn sound_by_parts(bench: Bench, client: Client) {
+  require is_recorded(bench.steps, bench.ring)
+  require rules.keeps_counts(events_of(bench.steps))
+  require if bench.bug is none { agree(client, bench.ring) }
+  require if bench.bug is none { rules.keeps_offsets(client.requests, events_of(bench.steps)) }
+  require if bench.bug is none { bytes_are_right(bench.steps, bench.ring, client.requests) }
+  require if bench.bug is none { reports_are_right(events_of(bench.steps), client) }
+  require if bench.bug is none { nothing_is_lost(events_of(bench.steps), client) }
+  claim bench.is_sound(client)
+}
+
 // The steps leave out nothing that the ring did, whichever client is running.
 spec fn is_recorded(steps: [Step], ring: Ring) -> Bool {
   tells_all(events_of(steps), ring)
@@ -48,11 +60,31 @@ spec fn nothing_is_lost(events: [Event], client: Client) -> Bool {
   every index, event in events {
     if event is :posted(_, :write(write)) {
       (any later in index + 1..events.size { rules.accounts_for(events[later], write.tag) })
-        or any each in client.pending {
-          each.flight.tag.request == write.tag.request
-            and each.flight.tag.attempt >= write.tag.attempt
-        }
+        or client.is_pursuing(write.tag)
     }
+  }
+}
+
+// What the newest step has to do, if the rules are to go on holding. A hidden report adds no step.
+proof fn one_more_step(earlier: [Step], steps: [Step], client: Client) {
+  require steps.size - 1 <= earlier.size <= steps.size and identical(steps[..earlier.size], earlier)
+  claim if steps.size > earlier.size {
+    before = events_of(earlier)
+    requests = client.requests
+    event = steps[earlier.size].event
+    events_of(steps) == before + [event]
+      and (if rules.keeps_offsets(requests, before)
+          and rules.is_at_exact_offset(event, requests, before) {
+            rules.keeps_offsets(requests, events_of(steps))
+          })
+      and (if rules.keeps_counts(before) and event is not :reaped(_) {
+        rules.keeps_counts(events_of(steps))
+      })
+      and if nothing_is_lost(before, client)
+          and (event is not :posted(_, :write(_))
+            or event is :posted(_, :write(write)) and client.is_pursuing(write.tag)) {
+              nothing_is_lost(events_of(steps), client)
+            }
   }
 }
 
