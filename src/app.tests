@@ -144,6 +144,19 @@ test "storage and the ring are drawn as they were at each step" {
   expect user.press("v").contains("A 1000  hello-storage  hello-storage  completed")
 }
 
+test "each request's row shows its own bytes, and its own ending" {
+  var user = User {}
+  screen = user.press("drop-until\rv")
+  expect screen.contains("A 1000  journal-entry  journal······  abandoned")
+  expect screen.contains("B 1013  commit-mark    commit-mark    completed")
+}
+
+test "a bug that's chosen in the picker is in the run" {
+  var user = User {}
+  screen = user.press("short-write\t\rv")
+  expect screen.contains("client: restarts") and screen.contains("FAIL")
+}
+
 test "duplicates and gaps can be seen without color" {
   var user = User {}
   expect user.press("short-write\rv\t").contains("hello-storage  #####-storage")

@@ -112,6 +112,32 @@ test "no planted bug does harm and passes" (
   }
 }
 
+test "each entry gets its own fault, and each completion that arrives is in the steps" (
+  payloads: List<Text>,
+  faults: List<SmallFault>,
+  bug: Bug?,
+) {
+  script = script_of(faults)
+  steps = run(requests_for(payloads), script, bug)
+  last = ring_after(steps)
+  var served_count = 0, sent = List<Completion>(), reaped = List<Completion>()
+  for step in steps {
+    if step.event is :reaped(completion) { reaped.push(completion) }
+    :served(number, entry, fault, completion) = step.event else continue
+    expect number == served_count and entry == last.posted[number]
+    expect fault == (script.get(number) else Fault {})
+    served_count += 1
+    if fault.delivery is not :dropped { sent.push(completion) }
+  }
+
+  expect served_count == last.posted.size
+  expect in_order(reaped + last.undelivered()) == in_order(sent)
+}
+
+fn in_order(completions: [Completion]) -> List<Completion> {
+  completions.sorted_by(each => (each.tag.request, each.tag.attempt, each.count))
+}
+
 test "two faults that the ring recovers from never make the client give up" {
   mishaps = [
     Fault {},
