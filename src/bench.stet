@@ -56,7 +56,7 @@ pub fn run(requests: [Request], script: [Fault], bug: Bug? = none) -> List<Step>
   claim terminates
 
   // The steps leave nothing out, and go on until the ring has nothing left to do.
-  claim ring_after(result).is_idle()
+  claim ring_after(result).is_idle() and ring_after(result).head == ring_after(result).posted.size
   claim tells_all(events_of(result), ring_after(result))
 
   // Rule 2 holds at every step, and a request that was completed stays whole.
