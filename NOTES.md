@@ -15,6 +15,7 @@
 Rules 1, 2 and 4 are about the correct client. A planted bug is there to break them, and rule 5 covers that.
 
 ## Other rules
+- If a client reports a request as both completed and abandoned, the verdict holds it to "completed".
 - A scenario's requests lie end to end from offset 1000.
 - Writing a byte again is a duplicate, even if the value is the same.
 - A reordered completion waits until another has been reaped. If several are waiting, they come out last first.

@@ -23,16 +23,33 @@ The verdict is PASS, FAIL with the first breach of each rule, or ABANDONED if no
 To add a scenario, list it in src/library.stet. The client is in src/client.stet, and the ring's format in src/format.stet.
 
 ## What's proved
-The first three are about the correct client. The planted bugs break the rules on purpose.
-- Each write starts at its request's offset plus the bytes of the completions that the client has accepted, and holds exactly the rest of the request. No completion is counted twice, and no submission is posted twice.
-- A request is reported completed only when those completions add up to its size.
-- No request leaves the client without a report. The compiler also refuses code that drops a submission without completing, resubmitting or abandoning it.
-- The ring never hands over a completion for more bytes than were submitted under its tag.
-- When the verdict is PASS, storage's record has each requested byte written exactly once, and no others.
+The four rules are written out in src/rules.stet, and the proofs cover every script and any list of payloads.
+
+**A run with the correct client** keeps all four rules, so its verdict is never FAIL.
+- Each write starts at its request's offset plus the bytes that the ring has stored of it, and holds exactly the rest.
+- At every step, no byte has been stored twice, skipped or stored outside a request. A request that's reported completed has exactly its bytes in storage, then and at the end. An abandoned one has a first part of them.
+- Each request has exactly one report in the run, and no submission is lost. The compiler also refuses code that drops a submission without completing, resubmitting or abandoning it.
+- The client acts on every completion for a posted submission that's still in flight. It gives up only when its query count or its count of empty completions is at the limit, or a completion claims too much.
+
+**Any run,** even with a planted bug:
+- It can't go on forever, and by its end the ring has served every entry.
+- The ring stores just the bytes that it reports, and never hands over a completion for more than was submitted under its tag. So long as queries are about writes that were posted, an answer is the count that a write with that tag stored.
+- The steps have every entry that was posted, and account for every byte that was stored.
+
+**The verdict:**
+- It's worked out from the steps and the final storage of the run that's being shown. That's the whole run of its scenario, with the chosen client.
+- It marks a rule as broken just when that rule was, and it's FAIL just when any was. Otherwise it's ABANDONED if the client gave up on a request, and PASS if it didn't.
+- After a PASS, storage has each requested byte written exactly once, and no others. After a PASS or an ABANDONED, every request that reached the ring has a report.
+
+The proofs stop at the run and the verdict as data, before they're drawn. They're about the bench's lockstep, in which the client and the ring take turns. They don't rule out a panic, or running out of memory.
+
+## What's checked at run time
+A post into a full ring, serving an empty or stalled one, and any overflow or bad index that the compiler couldn't rule out cause a panic.
 
 ## What's only tested
-- That the client and the ring together never duplicate or skip a byte, and that every run ends. This is tested on every scenario and on generated scripts. A simulation in which the two run at the same time checks the bytes at each step. The verdict also checks all four rules on every run.
-- That the client accepts the completions that it should, and gives up only when it should.
-- That the ring stores just the bytes that it reports, and storage records them.
-- The rest of the verdict: its checks of offsets, counts and lost submissions, ABANDONED, that a good run passes, and that it's handed the run's own events and storage.
-- The search, the screens and the planted bugs.
+- That the client gets its requests through when the ring lets it, and how it counts ticks, queries and empty completions. A client that gave up too soon would still keep all four rules.
+- The byte rule when the client and the ring run at the same time, each at its own pace. A simulation checks that at each step.
+- That each fault strikes its own entry and does what it says, and that every completion that arrives is in the steps.
+- Which breach the verdict names when a rule is broken.
+- That no run panics.
+- The search, the planted bugs and the screens, including the verdict's words.
