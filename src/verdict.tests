@@ -10,11 +10,13 @@ fn tag(attempt: Size) -> Tag { Tag { request: 0, attempt } }
 // Posts and serves a write, of which `count` bytes are stored.
 fn Run.write(take self, attempt: Size, offset: Size, text: Str, count: Size) -> Run {
   write = Write { tag: tag(attempt), offset, bytes: text.bytes }
-  completion = Completion { tag: tag(attempt), count }
-  @storage.store(offset, text.bytes[..count])
-  @then(:posted(attempt, :write(write)))
-    .then(:served(attempt, :write(write), Fault {}, completion))
-    .then(:reaped(completion))
+  @then(:posted(attempt, :write(write))).serve(write, count)
+}
+
+fn Run.serve(take self, write: Write, count: Size) -> Run {
+  completion = Completion { tag: write.tag, count }
+  @storage.store(write.offset, write.bytes[..count])
+  @then(:served(write.tag.attempt, :write(write), Fault {}, completion)).then(:reaped(completion))
 }
 
 fn Run.then(take self, take event: Event) -> Run {
@@ -63,6 +65,13 @@ test "an abandoned request may stop short, but may not have a hole or a duplicat
   expect half_done().write(1, 11, "b", 1).end(1, given_up).breaches().has(:duplicate(11))
   expect half_done().end(0).end(0, given_up).breaches() == [:gap(12)]
   expect half_done().end(0, given_up).end(0).breaches() == [:gap(12)]
+}
+
+test "a request that's called completed too soon fails, though the rest is stored later" {
+  // The second write is waiting in a stalled ring when the client takes silence for success.
+  rest = Write { tag: tag(1), offset: 12, bytes: "cd".bytes }
+  run = half_done().then(:posted(1, :write(rest))).end(1).serve(rest, 2)
+  expect run.verdict().outcome() == :failed
 }
 
 test "a completion may not report more than its own submission held" {
