@@ -1,3 +1,4 @@
+import ./format { Tag }
 import ./library { Scenario }
 import ./narration
 import ./ring { Delivery }
@@ -109,6 +110,31 @@ test "no planted bug does harm and passes" (
     :abandoned => expect is_harmless and not abandoned.is_empty()
     // A write at the wrong offset fails too, even if it happened to store nothing.
     :failed => expect not is_harmless or judged.offsets is not none
+  }
+}
+
+// This goes by the storage that the user is shown at that step, and not by counting completions.
+test "a client may say completed at any step where the request is whole, and at no other" (
+  payloads: List<Text>,
+  faults: List<SmallFault>,
+  choice: u8,
+) {
+  requests = requests_for(payloads)
+  if requests.is_empty() { return }
+  number = choice % requests.size
+  request = requests[number]
+  steps = run(requests, script_of(faults))
+  events = steps.map(step => step.event)
+  said = Event.reported(Report { tag: Tag { request: number, attempt: 0 }, ending: :completed })
+  for position in 0..=steps.size {
+    storage = ring_after(steps[..position]).storage
+    is_whole = List
+      .filled_by(request.bytes.size, index => request.offset + index)
+      .all(offset => not storage.written_at(offset).is_empty())
+    var retold = copy events
+    retold.insert(position, said)
+    judged = verdict.judge(requests, retold, ring_after(steps).storage)
+    expect (judged.outcome() != :failed) == is_whole
   }
 }
 

@@ -34,13 +34,28 @@ pub spec fn bytes_served(events: [Event], request: Int) -> Int {
 }
 
 // Rule 2: storage holds just the requested bytes, and only an abandoned request may stop short.
+// No request is called completed before its bytes are there.
 pub spec fn keeps_bytes(requests: [Request], events: [Event], storage: Storage) -> Bool {
-  holds_nothing_else(storage, requests) and every number, request in requests {
-    if was_abandoned(events, number) {
-      has_no_duplicate_or_gap(storage, request)
-    } else {
-      holds_exactly(storage, request)
+  completes_nothing_early(requests, events)
+    and holds_nothing_else(storage, requests)
+    and every number, request in requests {
+      if was_abandoned(events, number) {
+        has_no_duplicate_or_gap(storage, request)
+      } else {
+        holds_exactly(storage, request)
+      }
     }
+}
+
+pub spec fn completes_nothing_early(requests: [Request], events: [Event]) -> Bool {
+  every index, event in events { is_backed_by_bytes(event, requests, events[..index]) }
+}
+
+pub spec fn is_backed_by_bytes(event: Event, requests: [Request], earlier: [Event]) -> Bool {
+  if event is :reported(report)
+      and report.ending is :completed
+      and report.tag.request < requests.size {
+    bytes_served(earlier, report.tag.request) >= requests[report.tag.request].bytes.size
   }
 }
 
