@@ -7,7 +7,7 @@
 
 ## Rules that must always hold
 1. A resubmission starts at the original offset plus the bytes already completed, never earlier and never later.
-2. No byte is stored twice or skipped, and a request that's completed has exactly its bytes in storage.
+2. No byte is stored twice or skipped, and a request that's reported completed has exactly its bytes in storage, from that moment on.
 3. No completion reports more bytes than were submitted.
 4. Every submission ends up completed, resubmitted or reported as abandoned. None is silently lost.
 5. The verdict never passes a run that broke one of those rules.

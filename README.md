@@ -39,7 +39,7 @@ The four rules are written out in src/rules.stet, and the proofs cover every scr
 **The verdict:**
 - It's worked out from the steps and the final storage of the run that's being shown. That's the whole run of its scenario, with the chosen client.
 - It marks a rule as broken just when that rule was, and it's FAIL just when any was. Otherwise it's ABANDONED if the client gave up on a request, and PASS if it didn't.
-- After a PASS, storage has each requested byte written exactly once, and no others. After a PASS or an ABANDONED, every request that reached the ring has a report.
+- After a PASS, storage has each requested byte written exactly once, and no others. After a PASS or an ABANDONED, every request that reached the ring has a report, and none was reported completed before the ring had stored all of its bytes.
 
 The proofs stop at the run and the verdict as data, before they're drawn. They're about the bench's lockstep, in which the client and the ring take turns. They don't rule out a panic, or running out of memory.
 

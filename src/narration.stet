@@ -64,6 +64,7 @@ pub fn describe_breach(breach: Breach) -> Text {
     :gap(offset) => "{offset} was never written"
     :wrong_byte(offset) => "{offset} holds the wrong byte"
     :stray_byte(offset) => "{offset} is outside every request"
+    :completed_early(request) => "{request_name(request)} was reported completed too soon"
     :overcount(completion) => "{completion.tag} reported {byte_count(completion.count)}"
     :lost(tag) => "{tag} was silently lost"
   }

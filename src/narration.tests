@@ -9,6 +9,7 @@ test describe_breach {
   :gap(7)                                      => "7 was never written"
   :wrong_byte(7)                               => "7 holds the wrong byte"
   :stray_byte(7)                               => "7 is outside every request"
+  :completed_early(1)                          => "B was reported completed too soon"
   :overcount(Completion { tag: a2, count: 9 }) => "A2 reported 9 bytes"
   :lost(a2)                                    => "A2 was silently lost"
 }

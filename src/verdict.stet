@@ -19,6 +19,7 @@ pub type Breach =
   | gap(offset: Int)
   | wrong_byte(offset: Int)
   | stray_byte(offset: Int)
+  | completed_early(request: Size)
   | overcount(Completion)
   | lost(Tag)
 
@@ -100,7 +101,7 @@ pub fn judge(requests: [Request], events: [Event], storage: Storage) -> Verdict 
   abandoned = List.filled_by(requests.size, number => is_abandoned(number, events))
   Verdict {
     offsets: offset_breach(requests, events),
-    bytes: storage_breach(requests, abandoned, storage),
+    bytes: storage_breach(requests, abandoned, storage) else early_report(requests, events),
     counts: count_breach(events),
     lost: lost_submission(events),
     abandoned_count: abandoned.count(each => each),
@@ -198,6 +199,22 @@ fn request_breach(request: Request, storage: Storage, may_stop_short: Bool) -> B
   }
 
   if may_stop_short { none } else { :gap(try first_missing) }
+}
+
+// The final storage can't show this, since the missing bytes may have arrived after the report.
+fn early_report(requests: [Request], events: [Event]) -> Breach? {
+  claim (result is none) == rules.completes_nothing_early(requests, events)
+
+  for index, event in events {
+    :reported(report) = event else continue
+    if report.ending is not :completed { continue }
+    number = report.tag.request
+    request = requests.get(number) else continue
+    stored = events[..index].sum(each => bytes_stored(each, number))
+    if stored < request.bytes.size { return :completed_early(number) }
+  }
+
+  none
 }
 
 fn count_breach(events: [Event]) -> Breach? {

@@ -71,7 +71,7 @@ test "a request that's called completed too soon fails, though the rest is store
   // The second write is waiting in a stalled ring when the client takes silence for success.
   rest = Write { tag: tag(1), offset: 12, bytes: "cd".bytes }
   run = half_done().then(:posted(1, :write(rest))).end(1).serve(rest, 2)
-  expect run.verdict().outcome() == :failed
+  expect run.verdict().outcome() == :failed and run.breaches() == [:completed_early(0)]
 }
 
 test "a completion may not report more than its own submission held" {

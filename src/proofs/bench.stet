@@ -8,6 +8,7 @@ spec fn Bench.is_sound(self, client: Client) -> Bool {
     and if @bug is none {
       agree(client, @ring)
         and rules.keeps_offsets(client.requests, events)
+        and rules.completes_nothing_early(client.requests, events)
         and bytes_are_right(@steps, @ring, client.requests)
         and reports_are_right(events, client)
         and nothing_is_lost(events, client)
@@ -20,6 +21,10 @@ proof fn sound_by_parts(bench: Bench, client: Client) {
   require rules.keeps_counts(events_of(bench.steps))
   require if bench.bug is none { agree(client, bench.ring) }
   require if bench.bug is none { rules.keeps_offsets(client.requests, events_of(bench.steps)) }
+  require if bench.bug is none {
+    rules.completes_nothing_early(client.requests, events_of(bench.steps))
+  }
+
   require if bench.bug is none { bytes_are_right(bench.steps, bench.ring, client.requests) }
   require if bench.bug is none { reports_are_right(events_of(bench.steps), client) }
   require if bench.bug is none { nothing_is_lost(events_of(bench.steps), client) }
@@ -76,6 +81,10 @@ proof fn one_more_step(earlier: [Step], steps: [Step], client: Client) {
       and (if rules.keeps_offsets(requests, before)
           and rules.is_at_exact_offset(event, requests, before) {
             rules.keeps_offsets(requests, events_of(steps))
+          })
+      and (if rules.completes_nothing_early(requests, before)
+          and rules.is_backed_by_bytes(event, requests, before) {
+            rules.completes_nothing_early(requests, events_of(steps))
           })
       and (if rules.keeps_counts(before) and event is not :reaped(_) {
         rules.keeps_counts(events_of(steps))
