@@ -1,5 +1,6 @@
 // A Session runs the screens with no terminal.
 import extra/tui { Frame }
+import ./library
 
 const down = "\x1b[B"
 const left = "\x1b[D"
@@ -103,7 +104,7 @@ test "a lost submission fails, though all of its bytes are in storage" {
 
 test "every verdict's headline agrees with the rules below it, and with the storage panel" {
   var user = User {}
-  _ = user.press(down.repeat(each(0..17)) + "\rv")
+  _ = user.press(down.repeat(each(0..library.scenarios.size)) + "\rv")
   for _ in 0..=Bug.all.size {
     screen = user.press("\t")
     has_given_up = screen.lines().any(line => line.contains("  abandoned "))
@@ -165,7 +166,7 @@ test "duplicates and gaps can be seen without color" {
 
 test "every verdict fits on a screen of 80 by 24" {
   var user = User {}
-  _ = user.press(down.repeat(each(0..17)) + "\rv")
+  _ = user.press(down.repeat(each(0..library.scenarios.size)) + "\rv")
   for _ in 0..=Bug.all.size {
     screen = user.press("\t")
     expect screen.count("✓") + screen.count("✗") == 4 and not screen.contains("…")
