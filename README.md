@@ -18,18 +18,18 @@ The ring has four slots, and serves one entry a tick, in order. An entry is a *w
 
 Requests are named A, B, C, and A's submissions are A1, A2 and so on. After a short completion, the client resubmits the rest. After 8 ticks of silence it posts a query, since a blind retry could store bytes twice. It abandons a request after three unanswered queries, or three completions in a row that stored nothing.
 
-The verdict is PASS, FAIL with the first breach of each rule, or ABANDONED if no rule was broken but the client gave up on a request.
+The verdict is PASS, FAIL with one breach of each broken rule, or ABANDONED if no rule was broken but the client gave up on a request. The breach is the earliest, except that a bad byte is the one with the lowest offset in a request.
 
-To add a scenario, list it in src/library.stet. The client is in src/client.stet, and the ring's format in src/format.stet.
+To add a scenario, list it in src/library.stet. At 80 by 24 there's room for nine requests of up to 14 bytes. The client is in src/client.stet, and the ring's format in src/format.stet.
 
 ## What's proved
-The four rules are written out in src/rules.stet, and the proofs cover every script and any list of payloads.
+The four rules are written out in src/rules.stet, and the proofs cover every script and any list of payloads. They cover the client as it is here, with or without a planted bug. If you change it, run `stet prove`, because `stet build` doesn't check them. A client that waits forever for a completion freezes the runner.
 
 **A run with the correct client** keeps all four rules, so its verdict is never FAIL.
 - Each write starts at its request's offset plus the bytes that the ring has stored of it, and holds exactly the rest.
 - At every step, no byte has been stored twice, skipped or stored outside a request. A request that's reported completed has exactly its bytes in storage, then and at the end. An abandoned one has a first part of them.
 - Each request has exactly one report in the run, and no submission is lost. The compiler also refuses code that drops a submission without completing, resubmitting or abandoning it.
-- The client acts on every completion for a posted submission that's still in flight. It gives up only when its query count or its count of empty completions is at the limit, or a completion claims too much.
+- When the client is handed a completion for a posted submission that's still in flight, it acts on it. It gives up only when its query count or its count of empty completions is at the limit, or a completion claims too much.
 
 **Any run,** even with a planted bug:
 - It can't go on forever, and by its end the ring has served every entry.
@@ -49,7 +49,7 @@ A post into a full ring, serving an empty or stalled one, and any overflow or ba
 ## What's only tested
 - That the client gets its requests through when the ring lets it, and how it counts ticks, queries and empty completions. A client that gave up too soon would still keep all four rules.
 - The byte rule when the client and the ring run at the same time, each at its own pace. A simulation checks that at each step.
-- That each fault strikes its own entry and does what it says, and that every completion that arrives is in the steps.
+- That each fault strikes its own entry and does what it says, and that every completion that arrives is in the steps and is handed to the client.
 - Which breach the verdict names when a rule is broken.
 - That no run panics.
 - The search, the planted bugs and the screens, including the verdict's words.
