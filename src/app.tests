@@ -102,6 +102,21 @@ test "a lost submission fails, though all of its bytes are in storage" {
   expect screen.contains("FAIL: a rule was broken.") and not screen.contains("PASS")
 }
 
+test "a client that waits forever is cut off, and fails for the submission that it lost" {
+  var user = User {}
+  screen = user.press("drop-completion" + "\t".repeat(7) + "\rv")
+  expect screen.contains("client: waits-forever") and screen.contains("step 7/7")
+  expect screen.contains("t1       client reports B completed")
+  expect screen.contains("run cut off: the client never finished")
+  expect screen.contains("FAIL: a rule was broken.") and screen.count("✓") == 3
+  expect screen.contains("✗ Every submission is accounted for: A1 was silently lost")
+
+  earlier = user.press(left)
+  expect earlier.contains("client reports B completed") and not earlier.contains("cut off")
+  expect user.press(" ") == screen
+  expect user.press(escape).contains("Scenarios 1/17")
+}
+
 test "every verdict's headline agrees with the rules below it, and with the storage panel" {
   var user = User {}
   _ = user.press(down.repeat(each(0..library.scenarios.size)) + "\rv")

@@ -114,6 +114,8 @@ fn Bench.record(edit self, take event: Event) {
   @steps.push(Step { tick: @now, event, ring: @ring })
 }
 
+fn Bench.client_time(self) -> Int { @bug?.misread_time(@now) else @now }
+
 fn Bench.report(edit self, report: Report) {
   if @bug is some(bug) and bug.hides(report) { return }
   @record(:reported(report))
@@ -128,7 +130,7 @@ fn Bench.post_all(edit self, edit client: Client) {
       and identical(client, old client)
       and if @ring.has_room() { client.is_waiting(@now) }
 
-  while client.poll(@now, @ring.has_room()) is some(action) {
+  while client.poll(@client_time(), @ring.has_room()) is some(action) {
     decreases client.moves_left()
     invariant @moves_left(client) < (old self).moves_left(old client)
       or identical(@ring, old @ring) and identical(client, old client)

@@ -12,6 +12,12 @@ pub table Bug      | title: Str         | summary: Str {
   retries_blindly  | "retries-blindly"  | "On a timeout, it resubmits without asking the ring."
   assumes_order    | "assumes-order"    | "It takes the nth completion to be for the nth entry."
   gives_up_quietly | "gives-up-quietly" | "It abandons a request without reporting that."
+  waits_forever    | "waits-forever"    | "It never times out, however long an answer takes."
+}
+
+// Returns what the client takes the time to be. If its clock stands still, no deadline passes.
+pub fn Bug.misread_time(self, now: Int) -> Int {
+  if self is :waits_forever { 0 } else { now }
 }
 
 // Returns what the client takes a completion to say, after `earlier_count` others were reaped.
@@ -28,7 +34,7 @@ pub fn Bug.misread(
     :skips_a_byte => Completion { tag, count: if count < size { count + 1 } else { count } }
     :ignores_count => Completion { tag, count: size }
     :assumes_order => Completion { tag: posted[earlier_count].tag(), count }
-    :retries_blindly | :gives_up_quietly => completion
+    :retries_blindly | :gives_up_quietly | :waits_forever => completion
   }
 }
 

@@ -1,13 +1,25 @@
-import ./bench
 import ./format { Tag }
 import ./library
-import ./verdict { Verdict }
+import ./narration
+import ./replay { Replay }
+import ./verdict { Rule, Verdict }
 
-fn judged(bug: Bug, name: Str) -> Verdict {
+fn replayed(bug: Bug, name: Str) -> Replay {
   scenario = library.scenarios.first_where(each => each.name == name) else panic("no {name}")
-  steps = bench.run(scenario.requests(), scenario.script, bug)
-  storage = steps[steps.size - 1].ring.storage
-  verdict.judge(scenario.requests(), steps.map(step => step.event), storage)
+  Replay.new(scenario, bug)
+}
+
+fn judged(bug: Bug, name: Str) -> Verdict { replayed(bug, name).verdict }
+
+fn story(bug: Bug, name: Str) -> Text {
+  steps = replayed(bug, name).steps
+  steps.map(step => "{step.tick} {narration.describe_event(step.event)}").join("\n")
+}
+
+// The verdict's words for each of the four rules, which are "" if it was kept.
+fn breaches(bug: Bug, name: Str) -> List<Text> {
+  found = judged(bug, name)
+  Rule.all.map(rule => found.breach_of(rule).map(each => narration.describe_breach(each)) else "")
 }
 
 const a2 = Tag { request: 0, attempt: 1 }
@@ -36,4 +48,16 @@ test "reordering catches a client that assumes order" {
 
 test "a client that gives up quietly loses a submission" {
   expect judged(:gives_up_quietly, "stall-until-abandoned").lost == :lost(a2)
+}
+
+test "a run that's cut off is judged on what had happened by then" {
+  expect story(:waits_forever, "short-write-then-drop")
+    .ends_with("run cut off: the client never finished")
+  expect breaches(:waits_forever, "short-write-then-drop")
+    == ["", "1006 was never written", "", "A1 was silently lost"]
+}
+
+test "a client that waits out a stall is slow, but isn't cut off" {
+  expect story(:waits_forever, "stall-until-abandoned").ends_with("\n41 client reports A completed")
+  expect judged(:waits_forever, "stall-until-abandoned").outcome() == :passed
 }
