@@ -4,7 +4,6 @@
 - **What should a client do about a dropped completion?** The bytes may be in storage already, so resubmitting could store them twice. SPEC.md leaves the ring's format open, so this ring has a second kind of entry, a *query*, which asks how many bytes a write stored. A real ring without one leaves a client no safe choice but to abandon the write.
 - **Does an abandoned request break "the bytes stored equal the requested bytes"?** SPEC.md asks for both. Here an abandoned request may have stored just a first part of its bytes, each once and with no gap. The verdict says ABANDONED for such a run, and not PASS or FAIL.
 - **How does a developer bring their own client or scripts?** SPEC.md gives no format for either, so both are part of the source.
-- **Should a run be cut off after so many ticks?** There's no limit, since the client here is proved to finish. One that's edited to wait forever for a dropped completion freezes the runner, even against Ctrl-C. With a limit it would get FAIL for a lost submission, but so would a correct client that's slower than the limit.
 - **Should a missing or extra report fail a run whose bytes are right?** SPEC.md asks only that no submission is lost. So it's a PASS if a client reports a request completed twice, reports it abandoned and then completed, reports on a request that nobody made, or neither submits nor reports an empty one. The verdict could ask for exactly one report for each request, as the correct client gives.
 - **May an abandoned write still reach storage?** Here it may, as in stall-until-abandoned, since the ring can't cancel an entry. So whoever retries an abandoned request can store bytes twice, and no scenario tries that. The other way is for the client to hold its report until the ring has served the write.
 - **How large may a scenario be?** The runner is made for a few short payloads. A larger one is judged correctly, but its panels are cut off and don't scroll. Each step keeps a copy of the ring, so eight 4 KB requests with 32 short writes take about 375 MB.
@@ -15,6 +14,8 @@
 3. No completion reports more bytes than were submitted.
 4. Every submission ends up completed, resubmitted or reported as abandoned. None is silently lost.
 5. The verdict never passes a run that broke one of those rules.
+6. Every run ends in a verdict, and one that was cut off is a FAIL.
+7. The correct client is never cut off and never gets FAIL, under any script.
 
 Rules 1, 2 and 4 are about the correct client. A planted bug is there to break them, and rule 5 covers that.
 
@@ -25,6 +26,6 @@ Rules 1, 2 and 4 are about the correct client. A planted bug is there to break t
 - A reordered completion waits until another has been reaped. If several are waiting, they come out last first.
 - A completion for a submission that isn't in flight is ignored. One that reports more than was submitted makes the client abandon the request.
 - A timeout runs from when an entry is posted, and not while it waits for a free slot.
-- A run goes on until the ring is idle, even if the client is done.
+- A run goes on until the ring is idle, even if the client is done. One that's cut off stops at once, and whatever is in flight gets no report.
 - Changing the client during a run starts that run again, or shows the new verdict if the old one was showing.
 - The exit code doesn't depend on a verdict. It's 0 after a quit, 130 after Ctrl-C and 1 if there's no terminal.

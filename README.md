@@ -11,19 +11,21 @@ Try typing `swts`, which finds short-write-then-stall, and press Enter. Space st
 |-|-|
 | Picker | Letters search, Up and Down select, and Enter runs. Esc clears the search, or quits if it's empty |
 | Run | Space or Right steps, Left steps back, and `p` plays or pauses. `v` or End goes to the verdict, and Home to the start. Page Up and Page Down scroll the log. Esc returns to the picker, and `q` quits |
-| Both | Tab changes between the correct client and six with a planted bug. Ctrl-C quits |
+| Both | Tab changes between the correct client and seven with a planted bug. Ctrl-C quits |
 
 ## The ring and the client
 The ring has four slots, and serves one entry a tick, in order. An entry is a *write*, or a *query* that asks for a write's completion again. A script's nth fault goes to the nth entry. It can cut a write short, drop, delay or reorder the completion, and stall the ring afterward.
 
 Requests are named A, B, C, and A's submissions are A1, A2 and so on. After a short completion, the client resubmits the rest. After 8 ticks of silence it posts a query, since a blind retry could store bytes twice. It abandons a request after three unanswered queries, or three completions in a row that stored nothing.
 
+**A run is cut off once the client has taken 100 turns for each request,** counted from the start, and afresh each time the ring serves an entry that the script lists. A turn is a post or a report that the client is polled for, or a tick in which the ring is idle, so stalls and delays cost it nothing. The last step then reads "run cut off: the client never finished". The verdict is FAIL, with the rules judged on what had happened by then.
+
 The verdict is PASS, FAIL with one breach of each broken rule, or ABANDONED if no rule was broken but the client gave up on a request. The breach is the earliest, except that a bad byte is the one with the lowest offset in a request.
 
 To add a scenario, list it in src/library.stet. At 80 by 24 there's room for nine requests of up to 14 bytes. The client is in src/client.stet, and the ring's format in src/format.stet.
 
 ## What's proved
-The four rules are written out in src/rules.stet, and the proofs cover every script and any list of payloads. They cover the client as it is here, with or without a planted bug. If you change it, run `stet prove`, because `stet build` doesn't check them. A client that waits forever for a completion freezes the runner.
+The four rules are written out in src/rules.stet, and the proofs cover every script and any list of payloads. They cover the client as it is here, with or without a planted bug. If you change it, run `stet prove`, because `stet build` doesn't check them.
 
 **A run with the correct client** keeps all four rules, so its verdict is never FAIL.
 - Each write starts at its request's offset plus the bytes that the ring has stored of it, and holds exactly the rest.

@@ -16,6 +16,8 @@ pub type Event =
   | reaped(Completion)
   | ignored(Completion)
   | reported(Report)
+  // The client had used all of its turns. Nothing follows this.
+  | cut_off
 
 // An event, and the ring as it left it.
 pub data Step { tick: Int, event: Event, ring: Ring }
@@ -42,8 +44,17 @@ pub spec fn tells_all(events: [Event], ring: Ring) -> Bool {
 
 pub fn ring_after(steps: [Step]) -> Ring { steps.last()?.ring else Ring.new() }
 
+// A run is cut off once the client has taken this many turns for each request, with no fault from
+// the script in between. A turn is a post or a report that it's polled for, or a tick in which the
+// ring is idle, so stalls and delays cost it nothing. This isn't worked out from the client's own
+// limits, since those may be what's wrong with it.
+const turns_per_request = 100
+
 type Bench {
   bug: Bug?,
+  turn_limit: Int,
+  // How many turns the client has taken since the script's latest fault.
+  turns: Int = 0,
   ring: Ring = Ring.new(),
   now: Int = 0,
   reaped_count: Size = 0,
@@ -55,9 +66,13 @@ type Bench {
 pub fn run(requests: [Request], script: [Fault], bug: Bug? = none) -> List<Step> {
   claim terminates
 
-  // The steps leave nothing out, and go on until the ring has nothing left to do.
-  claim ring_after(result).is_idle() and ring_after(result).head == ring_after(result).posted.size
+  // The steps leave nothing out, and go on until the ring has nothing left to do, or say why not.
   claim tells_all(events_of(result), ring_after(result))
+  claim result.last()?.event is some(:cut_off)
+    or ring_after(result).is_idle() and ring_after(result).head == ring_after(result).posted.size
+
+  // The correct client is never cut off, however long the script is, or its stalls and delays.
+  claim if bug is none { not rules.was_cut_off(events_of(result)) }
 
   // Rule 2 holds at every step, and a request that was completed stays whole.
   claim if bug is none and rules.are_apart(requests) {
@@ -84,21 +99,27 @@ pub fn run(requests: [Request], script: [Fault], bug: Bug? = none) -> List<Step>
     rules.keeps_all(requests, events_of(result), ring_after(result).storage)
   }
 
-  var bench = Bench { bug }, client = Client.new(requests)
+  var bench = Bench { bug, turn_limit: turns_per_request * requests.size }
+  var client = Client.new(requests)
   while not (client.is_done() and bench.ring.is_idle()) {
     invariant bench.bug == bug and client.requests == requests
     invariant bench.is_sound(client)
     decreases (bench.moves_left(client), bench.ticks_to_wait(client))
 
     bench.post_all(edit client)
+    if bench.is_out_of_turns() {
+      bench.record(:cut_off)
+      break
+    }
+
+    if bench.ring.is_idle() { bench.turns += 1 }
     bench.serve_one(script, client)
     bench.reap_all(edit client)
     bench.now += 1
   }
 
-  // The client is done, so closing it leaves nothing to report.
-  unfinished = client.close()
-  prove unfinished.is_empty()
+  // Only a client that was cut off has anything left, and its user never hears of that.
+  _ = client.close()
   prove if bug is none {
     every number in 0..requests.size { rules.was_reported(events_of(bench.steps), number) }
   } by {
@@ -113,6 +134,8 @@ pub fn run(requests: [Request], script: [Fault], bug: Bug? = none) -> List<Step>
 fn Bench.record(edit self, take event: Event) {
   @steps.push(Step { tick: @now, event, ring: @ring })
 }
+
+fn Bench.is_out_of_turns(self) -> Bool { @turns >= @turn_limit }
 
 fn Bench.client_time(self) -> Int { @bug?.misread_time(@now) else @now }
 
@@ -130,12 +153,13 @@ fn Bench.post_all(edit self, edit client: Client) {
       and identical(client, old client)
       and if @ring.has_room() { client.is_waiting(@now) }
 
-  while client.poll(@client_time(), @ring.has_room()) is some(action) {
+  while not @is_out_of_turns() and client.poll(@client_time(), @ring.has_room()) is some(action) {
     decreases client.moves_left()
     invariant @moves_left(client) < (old self).moves_left(old client)
       or identical(@ring, old @ring) and identical(client, old client)
     invariant @is_sound(client)
 
+    @turns += 1
     match action {
       :post(entry) if @bug is some(bug) and bug.invented_answer(entry) is some(answer) =>
         @tell(edit client, answer)
@@ -167,6 +191,7 @@ fn Bench.serve_one(edit self, script: [Fault], client: Client) {
   if not @ring.can_serve(@now) { return }
   number = @ring.head
   fault = script.get(number) else Fault {}
+  if number < script.size { @turns = 0 }
   completion = @ring.serve(@now, fault)
   prove if @bug is none { agreement.is_orderly(@ring, client.requests) }
   prove if @bug is none { agree(client, @ring) }

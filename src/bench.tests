@@ -45,6 +45,45 @@ test "the client waits for a free slot" {
   expect posts.map(step => step.tick) == [0, 0, 0, 0, 1, 2]
 }
 
+test "the longest stalls and delays don't get the correct client cut off" {
+  requests = requests_for(["hello-storage"])
+  var script = List.filled(4, Fault { delivery: :delayed(255), stall: 255 })
+  script[0].short = 5
+  steps = run(requests, script)
+  expect steps.any(step => step.tick == 32 and step.event is :reported(_))
+  last = steps[steps.size - 1]
+  expect last.tick == 1023 and last.event is :ignored(_)
+  expect outcome(requests, script) == :abandoned
+}
+
+test "a long script doesn't get it cut off, though each byte takes as long as it can" {
+  dropped = Fault { delivery: :dropped }
+  slowly =
+    [0, 0, 1].flat_map(count => [Fault { ..dropped, short: count }, dropped, dropped, Fault {}])
+  script = List.filled(13, slowly).join([])
+  expect outcome(requests_for(["hello-storage"]), script) == :passed
+}
+
+test "a silent client gets 100 turns for each request, from the script's latest fault" {
+  count = each(1, 3)
+  requests = requests_for(List.filled(count, "abc"))
+  steps = run(requests, List.filled(count, Fault { delivery: :dropped }), :waits_forever)
+  last = steps[steps.size - 1]
+  expect last.event is :cut_off and last.tick == count + 100 * count
+}
+
+test "a client that waits forever is cut off only if what it waits for will never come" (
+  payloads: List<Text>,
+  faults: List<SmallFault>,
+) {
+  requests = requests_for(payloads)
+  steps = run(requests, script_of(faults), :waits_forever)
+  is_finished = steps.count(step => step.event is :reported(_)) == requests.size
+  expect steps.find_where(step => step.event is :cut_off)
+    == if is_finished { none } else { some(steps.size - 1) }
+  expect ring_after(steps).is_idle()
+}
+
 expect run([], [Fault { stall: 9 }]).is_empty()
 
 // Small numbers, so that writes really are cut short, and delays fall on both sides of a timeout.

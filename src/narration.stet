@@ -42,6 +42,7 @@ pub fn describe_event(event: Event) -> Text {
       :completed => "client reports {request_name(report.tag.request)} completed"
       :abandoned(reason) => "client abandons {report.tag}: {reason.words}"
     }
+    :cut_off => "run cut off: the client never finished"
   }
 }
 
@@ -67,6 +68,7 @@ pub fn describe_breach(breach: Breach) -> Text {
     :completed_early(request) => "{request_name(request)} was reported completed too soon"
     :overcount(completion) => "{completion.tag} reported {byte_count(completion.count)}"
     :lost(tag) => "{tag} was silently lost"
+    :never_finished => "the client never finished"
   }
 }
 

@@ -12,4 +12,5 @@ test describe_breach {
   :completed_early(1)                          => "B was reported completed too soon"
   :overcount(Completion { tag: a2, count: 9 }) => "A2 reported 9 bytes"
   :lost(a2)                                    => "A2 was silently lost"
+  :never_finished                              => "the client never finished"
 }

@@ -10,7 +10,7 @@ pub spec fn keeps_all(requests: [Request], events: [Event], storage: Storage) ->
   keeps_offsets(requests, events)
     and keeps_bytes(requests, events, storage)
     and keeps_counts(events)
-    and loses_nothing(events)
+    and accounts_for_all(events)
 }
 
 // Rule 1: each write starts at its request's offset plus the bytes that the ring has stored of it.
@@ -123,7 +123,16 @@ pub spec fn was_submitted(events: [Event], completion: Completion) -> Bool {
   }
 }
 
-// Rule 4: after each submission comes a resubmission, or a report on it or on a later attempt.
+// Rule 4: no submission is lost, and the client finishes.
+pub spec fn accounts_for_all(events: [Event]) -> Bool {
+  loses_nothing(events) and not was_cut_off(events)
+}
+
+pub spec fn was_cut_off(events: [Event]) -> Bool {
+  any event in events { event is :cut_off }
+}
+
+// After each submission comes a resubmission, or a report on it or on a later attempt.
 pub spec fn loses_nothing(events: [Event]) -> Bool {
   every index, event in events {
     if event is :posted(_, :write(write)) {

@@ -22,6 +22,7 @@ pub type Breach =
   | completed_early(request: Size)
   | overcount(Completion)
   | lost(Tag)
+  | never_finished
 
 pub type Outcome = passed | abandoned | failed
 
@@ -61,7 +62,7 @@ pub spec fn Verdict.is_right_for(
   (@breach_of(:exact_offsets) is none) == rules.keeps_offsets(requests, events)
     and (@breach_of(:exact_bytes) is none) == rules.keeps_bytes(requests, events, storage)
     and (@breach_of(:honest_counts) is none) == rules.keeps_counts(events)
-    and (@breach_of(:nothing_lost) is none) == rules.loses_nothing(events)
+    and (@breach_of(:nothing_lost) is none) == rules.accounts_for_all(events)
     and @abandoned_count == abandoned
     and (@outcome() is :failed) == not is_kept
     and (@outcome() is :passed) == (is_kept and abandoned == 0)
@@ -83,6 +84,8 @@ pub fn judge(requests: [Request], events: [Event], storage: Storage) -> Verdict 
       and every request in requests { rules.has_no_duplicate_or_gap(storage, request) }
   }
 
+  claim if rules.was_cut_off(events) { result.outcome() is :failed }
+
   // Only a FAIL can leave the client's user with no word on a request that reached the ring.
   claim if result.outcome() is not :failed {
     every event in events {
@@ -103,7 +106,7 @@ pub fn judge(requests: [Request], events: [Event], storage: Storage) -> Verdict 
     offsets: offset_breach(requests, events),
     bytes: storage_breach(requests, abandoned, storage) else early_report(requests, events),
     counts: count_breach(events),
-    lost: lost_submission(events),
+    lost: lost_submission(events) else unfinished_run(events),
     abandoned_count: abandoned.count(each => each),
   }
 }
@@ -253,4 +256,8 @@ fn ends(event: Event, tag: Tag) -> Bool {
     :reported(report) => report.tag.request == tag.request and report.tag.attempt >= tag.attempt
     else => false
   }
+}
+
+fn unfinished_run(events: [Event]) -> Breach? {
+  if events.any(event => event is :cut_off) { :never_finished } else { none }
 }

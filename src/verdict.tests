@@ -109,3 +109,10 @@ test "a breach fails a run in which a request was also abandoned" {
   run = half_done().write(1, 10, "abcd", 0).end(1, :abandoned(:no_answer))
   expect run.breaches() == [:wrong_offset(tag(1), 10, 12)] and run.verdict().outcome() == :failed
 }
+
+test "a run that was cut off fails, and names that only if the fourth rule has no other breach" {
+  whole = half_done().write(1, 12, "cd", 2)
+  expect whole.then(:cut_off).breaches() == [:lost(tag(1))]
+  reported = whole.end(1, each(Ending.completed, :abandoned(:no_answer))).then(:cut_off)
+  expect reported.breaches() == [:never_finished] and reported.verdict().outcome() == :failed
+}
