@@ -11,7 +11,7 @@ Try typing `swts`, which finds short-write-then-stall, and press Enter. Space st
 |-|-|
 | Picker | Letters search, Up and Down select, and Enter runs. Esc clears the search, or quits if it's empty |
 | Run | Space or Right steps, Left steps back, and `p` plays or pauses. `v` or End goes to the verdict, and Home to the start. Page Up and Page Down scroll the log. Esc returns to the picker, and `q` quits |
-| Both | Tab changes between the correct client and seven with a planted bug. Ctrl-C quits |
+| Both | Tab changes between the correct client and eight with a planted bug. Ctrl-C quits |
 
 ## The ring and the client
 The ring has four slots, and serves one entry a tick, in order. An entry is a *write*, or a *query* that asks for a write's completion again. A script's nth fault goes to the nth entry. It can cut a write short, drop, delay or reorder the completion, and stall the ring afterward.

@@ -117,6 +117,15 @@ test "a client that waits forever is cut off, and fails for the submission that 
   expect user.press(escape).contains("Scenarios 1/17")
 }
 
+test "a report that's both early and repeated breaks two rules, and both are on screen" {
+  var user = User {}
+  screen = user.press("everything\rv" + "\t".repeat(8))
+  expect screen.contains("client: reports-again") and screen.contains("FAIL: a rule was broken.")
+  expect screen.contains("✗ No byte is duplicated or skipped: C was reported completed too soon")
+  expect screen.contains("✗ Every submission is accounted for: C was reported more than once")
+  expect screen.count("✓") == 2
+}
+
 test "every verdict's headline agrees with the rules below it, and with the storage panel" {
   var user = User {}
   _ = user.press(down.repeat(each(0..library.scenarios.size)) + "\rv")

@@ -234,6 +234,7 @@ fn Bench.tell(edit self, edit client: Client, completion: Completion) {
   claim client.moves_left() <= (old client).moves_left()
 
   match client.receive(completion) {
+    :ignored if @bug?.invented_report(completion) is some(report) => @report(report)
     :ignored => @record(:ignored(completion))
     :resubmits(_) => {}  // This shows when it's posted.
     :report(report) => @report(report)

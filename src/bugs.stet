@@ -13,6 +13,7 @@ pub table Bug      | title: Str         | summary: Str {
   assumes_order    | "assumes-order"    | "It takes the nth completion to be for the nth entry."
   gives_up_quietly | "gives-up-quietly" | "It abandons a request without reporting that."
   waits_forever    | "waits-forever"    | "It never times out, however long an answer takes."
+  reports_again    | "reports-again"    | "It reports completed on a late or repeated completion."
 }
 
 // Returns what the client takes the time to be. If its clock stands still, no deadline passes.
@@ -34,7 +35,7 @@ pub fn Bug.misread(
     :skips_a_byte => Completion { tag, count: if count < size { count + 1 } else { count } }
     :ignores_count => Completion { tag, count: size }
     :assumes_order => Completion { tag: posted[earlier_count].tag(), count }
-    :retries_blindly | :gives_up_quietly | :waits_forever => completion
+    :retries_blindly | :gives_up_quietly | :waits_forever | :reports_again => completion
   }
 }
 
@@ -53,6 +54,11 @@ pub fn Bug.invented_answer(self, entry: Entry) -> Completion? {
   } else {
     none
   }
+}
+
+// Returns the report that the client makes, if it does that in place of ignoring this completion.
+pub fn Bug.invented_report(self, completion: Completion) -> Report? {
+  if self is :reports_again { Report { tag: completion.tag, ending: :completed } } else { none }
 }
 
 pub fn Bug.hides(self, report: Report) -> Bool {

@@ -61,3 +61,30 @@ test "a client that waits out a stall is slow, but isn't cut off" {
   expect story(:waits_forever, "stall-until-abandoned").ends_with("\n41 client reports A completed")
   expect judged(:waits_forever, "stall-until-abandoned").outcome() == :passed
 }
+
+test "a late completion catches a client that reports again" {
+  reports = story(:reports_again, "stall-until-abandoned")
+    .lines()
+    .filter(line => { line.contains("abandons") or line.contains("reports") })
+
+  expect reports.join("\n") == """
+    33 client abandons A2: no answer came
+    41 client reports A completed
+    42 client reports A completed
+    43 client reports A completed
+    44 client reports A completed
+    """
+  expect judged(:reports_again, "stall-until-abandoned").outcome() == :failed
+  expect breaches(:reports_again, "stall-until-abandoned")
+    == ["", "", "", "A was reported more than once"]
+}
+
+test "the earliest report too many is named" {
+  expect story(:reports_again, "stall-with-full-ring").count("reports E completed") == 2
+  expect breaches(:reports_again, "stall-with-full-ring")
+    == ["", "", "", "D was reported more than once"]
+}
+
+test "a client that reports again passes if no completion is late or repeated" {
+  expect judged(:reports_again, each("clean-run", "drop-completion")).outcome() == :passed
+}

@@ -1,6 +1,7 @@
 // The runs here are written by hand, so they can go wrong in ways that the ring and client don't.
 import ./flight { Report }
 import ./format { Write }
+import ./narration
 import ./ring { Fault }
 
 type Run { events: List<Event> = [], storage: Storage = Storage.new() }
@@ -115,4 +116,18 @@ test "a run that was cut off fails, and names that only if the fourth rule has n
   expect whole.then(:cut_off).breaches() == [:lost(tag(1))]
   reported = whole.end(1, each(Ending.completed, :abandoned(:no_answer))).then(:cut_off)
   expect reported.breaches() == [:never_finished] and reported.verdict().outcome() == :failed
+}
+
+test "an empty request needs a report too, and nothing else may have one" {
+  requests = [Request { offset: 10, bytes: "abc".bytes }, Request { offset: 13, bytes: [] }]
+  report_on_c = Report { tag: Tag { request: 2, attempt: 0 }, ending: :completed }
+  only_a = Run {}.write(0, 10, "abc", 3).end(0)
+  (run, words) = each(
+    (only_a, "B was never reported"),
+    (only_a.then(:reported(report_on_c)), "C was reported but never requested"),
+  )
+
+  judged = judge(requests, run.events, run.storage)
+  expect judged.outcome() == :failed
+  expect judged.breaches().map(breach => narration.describe_breach(breach)) == [words]
 }

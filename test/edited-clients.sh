@@ -66,3 +66,8 @@ run_with "it reports forever" '/if not has_room { return none }/i\
     return :report(Report { tag: first.flight.tag, ending: :abandoned(:no_answer) })\
   }'
 expect_all_cut_off
+
+run_with "it reports again" \
+  's/else return :ignored/else return :report(Report { tag, ending: :completed })/'
+expect_line \
+  "stall-until-abandoned, edited: client reports A completed; failed; A was reported more than once"
