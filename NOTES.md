@@ -4,7 +4,6 @@
 - **What should a client do about a dropped completion?** The bytes may be in storage already, so resubmitting could store them twice. SPEC.md leaves the ring's format open, so this ring has a second kind of entry, a *query*, which asks how many bytes a write stored. A real ring without one leaves a client no safe choice but to abandon the write.
 - **Does an abandoned request break "the bytes stored equal the requested bytes"?** SPEC.md asks for both. Here an abandoned request may have stored just a first part of its bytes, each once and with no gap. The verdict says ABANDONED for such a run, and not PASS or FAIL.
 - **How does a developer bring their own client or scripts?** SPEC.md gives no format for either, so both are part of the source.
-- **Should a missing or extra report fail a run whose bytes are right?** SPEC.md asks only that no submission is lost. So it's a PASS if a client reports a request completed twice, reports it abandoned and then completed, reports on a request that nobody made, or neither submits nor reports an empty one. The verdict could ask for exactly one report for each request, as the correct client gives.
 - **May an abandoned write still reach storage?** Here it may, as in stall-until-abandoned, since the ring can't cancel an entry. So whoever retries an abandoned request can store bytes twice, and no scenario tries that. The other way is for the client to hold its report until the ring has served the write.
 - **How large may a scenario be?** The runner is made for a few short payloads. A larger one is judged correctly, but its panels are cut off and don't scroll. Each step keeps a copy of the ring, so eight 4 KB requests with 32 short writes take about 375 MB.
 
@@ -12,7 +11,7 @@
 1. A resubmission starts at the original offset plus the bytes already completed, never earlier and never later.
 2. No byte is stored twice or skipped, and a request that's reported completed has exactly its bytes in storage, from that moment on.
 3. No completion reports more bytes than were submitted.
-4. Every submission ends up completed, resubmitted or reported as abandoned. None is silently lost.
+4. Every submission ends up completed, resubmitted or reported as abandoned. None is silently lost. Each request is reported exactly once, even an empty one, and nothing else is reported.
 5. The verdict never passes a run that broke one of those rules.
 6. Every run ends in a verdict, and one that was cut off is a FAIL.
 7. The correct client is never cut off and never gets FAIL, under any script.

@@ -10,7 +10,7 @@ pub spec fn keeps_all(requests: [Request], events: [Event], storage: Storage) ->
   keeps_offsets(requests, events)
     and keeps_bytes(requests, events, storage)
     and keeps_counts(events)
-    and accounts_for_all(events)
+    and accounts_for_all(requests, events)
 }
 
 // Rule 1: each write starts at its request's offset plus the bytes that the ring has stored of it.
@@ -123,9 +123,10 @@ pub spec fn was_submitted(events: [Event], completion: Completion) -> Bool {
   }
 }
 
-// Rule 4: no submission is lost, and the client finishes.
-pub spec fn accounts_for_all(events: [Event]) -> Bool {
-  loses_nothing(events) and not was_cut_off(events)
+// Rule 4: no submission is lost, the user hears once how each request ended, and the client
+// finishes.
+pub spec fn accounts_for_all(requests: [Request], events: [Event]) -> Bool {
+  loses_nothing(events) and reports_each_once(requests, events) and not was_cut_off(events)
 }
 
 pub spec fn was_cut_off(events: [Event]) -> Bool {

@@ -62,7 +62,7 @@ pub spec fn Verdict.is_right_for(
   (@breach_of(:exact_offsets) is none) == rules.keeps_offsets(requests, events)
     and (@breach_of(:exact_bytes) is none) == rules.keeps_bytes(requests, events, storage)
     and (@breach_of(:honest_counts) is none) == rules.keeps_counts(events)
-    and (@breach_of(:nothing_lost) is none) == rules.accounts_for_all(events)
+    and (@breach_of(:nothing_lost) is none) == rules.accounts_for_all(requests, events)
     and @abandoned_count == abandoned
     and (@outcome() is :failed) == not is_kept
     and (@outcome() is :passed) == (is_kept and abandoned == 0)
@@ -85,6 +85,9 @@ pub fn judge(requests: [Request], events: [Event], storage: Storage) -> Verdict 
   }
 
   claim if rules.was_cut_off(events) { result.outcome() is :failed }
+
+  // Only a FAIL can have the client's user free a buffer twice, or never, or one it doesn't have.
+  claim if result.outcome() is not :failed { rules.reports_each_once(requests, events) }
 
   // Only a FAIL can leave the client's user with no word on a request that reached the ring.
   claim if result.outcome() is not :failed {
