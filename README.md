@@ -22,6 +22,8 @@ Requests are named A, B, C, and A's submissions are A1, A2 and so on. After a sh
 
 The verdict is PASS, FAIL with one breach of each broken rule, or ABANDONED if no rule was broken but the client gave up on a request. The breach is the earliest, except that a bad byte is the one with the lowest offset in a request.
 
+"Every submission is accounted for" also requires exactly one report for each request, even an empty one, and none for anything else. Its line names the first of these that applies: a submission that was silently lost, the earliest report too many, the first request with no report, and a client that never finished.
+
 To add a scenario, list it in src/library.stet. At 80 by 24 there's room for nine requests of up to 14 bytes. The client is in src/client.stet, and the ring's format in src/format.stet.
 
 ## What's proved

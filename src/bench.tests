@@ -153,7 +153,7 @@ test "no planted bug does harm and passes" (
 }
 
 // This goes by the storage that the user is shown at that step, and not by counting completions.
-test "a client may say completed at any step where the request is whole, and at no other" (
+test "saying completed keeps rule 2 at any step where the request is whole, and at no other" (
   payloads: List<Text>,
   faults: List<SmallFault>,
   choice: u8,
@@ -173,7 +173,8 @@ test "a client may say completed at any step where the request is whole, and at 
     var retold = copy events
     retold.insert(position, said)
     judged = verdict.judge(requests, retold, ring_after(steps).storage)
-    expect (judged.outcome() != :failed) == is_whole
+    expect (judged.bytes is none) == is_whole and judged.offsets is none and judged.counts is none
+    expect judged.lost == :reported_again(number)  // The client's own report is there too.
   }
 }
 

@@ -68,6 +68,9 @@ pub fn describe_breach(breach: Breach) -> Text {
     :completed_early(request) => "{request_name(request)} was reported completed too soon"
     :overcount(completion) => "{completion.tag} reported {byte_count(completion.count)}"
     :lost(tag) => "{tag} was silently lost"
+    :reported_again(request) => "{request_name(request)} was reported more than once"
+    :never_requested(request) => "{request_name(request)} was reported but never requested"
+    :never_reported(request) => "{request_name(request)} was never reported"
     :never_finished => "the client never finished"
   }
 }

@@ -12,5 +12,8 @@ test describe_breach {
   :completed_early(1)                          => "B was reported completed too soon"
   :overcount(Completion { tag: a2, count: 9 }) => "A2 reported 9 bytes"
   :lost(a2)                                    => "A2 was silently lost"
+  :reported_again(0)                           => "A was reported more than once"
+  :never_requested(6)                          => "G was reported but never requested"
+  :never_reported(0)                           => "A was never reported"
   :never_finished                              => "the client never finished"
 }

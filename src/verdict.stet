@@ -22,6 +22,9 @@ pub type Breach =
   | completed_early(request: Size)
   | overcount(Completion)
   | lost(Tag)
+  | reported_again(request: Size)
+  | never_requested(request: Size)
+  | never_reported(request: Size)
   | never_finished
 
 pub type Outcome = passed | abandoned | failed
@@ -109,7 +112,7 @@ pub fn judge(requests: [Request], events: [Event], storage: Storage) -> Verdict 
     offsets: offset_breach(requests, events),
     bytes: storage_breach(requests, abandoned, storage) else early_report(requests, events),
     counts: count_breach(events),
-    lost: lost_submission(events) else unfinished_run(events),
+    lost: accounting_breach(requests, events),
     abandoned_count: abandoned.count(each => each),
   }
 }
@@ -240,6 +243,12 @@ fn count_breach(events: [Event]) -> Breach? {
   none
 }
 
+fn accounting_breach(requests: [Request], events: [Event]) -> Breach? {
+  claim (result is none) == rules.accounts_for_all(requests, events)
+
+  lost_submission(events) else report_breach(requests, events) else unfinished_run(events)
+}
+
 fn lost_submission(events: [Event]) -> Breach? {
   claim (result is none) == rules.loses_nothing(events)
 
@@ -259,6 +268,30 @@ fn ends(event: Event, tag: Tag) -> Bool {
     :reported(report) => report.tag.request == tag.request and report.tag.attempt >= tag.attempt
     else => false
   }
+}
+
+// Names the earliest report too many, or else the first request that has none.
+fn report_breach(requests: [Request], events: [Event]) -> Breach? {
+  claim (result is none) == rules.reports_each_once(requests, events)
+
+  var is_reported = List.filled(requests.size, false)
+  for index, event in events {
+    invariant every number: Int {
+      rules.report_count(events[..index], number)
+        == if 0 <= number < requests.size and is_reported[number] { 1 } else { 0 }
+    }
+
+    :reported(report) = event else continue
+    number = report.tag.request
+    prove rules.report_count(events, number) > rules.report_count(events[..index], number)
+    if number >= requests.size { return :never_requested(number) }
+    if is_reported[number] { return :reported_again(number) }
+    is_reported[number] = true
+  }
+
+  missing = try is_reported.find(false)
+  prove rules.report_count(events, missing) == 0
+  :never_reported(missing)
 }
 
 fn unfinished_run(events: [Event]) -> Breach? {

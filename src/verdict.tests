@@ -64,8 +64,8 @@ test "an abandoned request may stop short, but may not have a hole or a duplicat
   expect half_done().end(each(0, 1), given_up).verdict().outcome() == :abandoned
   expect half_done().write(1, 13, "d", 1).end(1, given_up).breaches().has(:gap(12))
   expect half_done().write(1, 11, "b", 1).end(1, given_up).breaches().has(:duplicate(11))
-  expect half_done().end(0).end(0, given_up).breaches() == [:gap(12)]
-  expect half_done().end(0, given_up).end(0).breaches() == [:gap(12)]
+  expect half_done().end(0).end(0, given_up).breaches() == [:gap(12), :reported_again(0)]
+  expect half_done().end(0, given_up).end(0).breaches() == [:gap(12), :reported_again(0)]
 }
 
 test "a request that's called completed too soon fails, though the rest is stored later" {
@@ -88,10 +88,10 @@ test "a submission that's never reported is lost, even if its bytes arrived" {
 }
 
 test "a request that's never submitted fails, and so does a write that nobody asked for" {
-  expect Run {}.breaches() == [:gap(10)]
+  expect Run {}.breaches() == [:gap(10), :never_reported(0)]
   run = half_done().end(0)
   expect judge([], run.events, run.storage).breaches()
-    == [:unknown_request(tag(0)), :stray_byte(10)]
+    == [:unknown_request(tag(0)), :stray_byte(10), :never_requested(0)]
 }
 
 test "any one rule fails a run, even with every byte in place" {
@@ -130,4 +130,28 @@ test "an empty request needs a report too, and nothing else may have one" {
   judged = judge(requests, run.events, run.storage)
   expect judged.outcome() == :failed
   expect judged.breaches().map(breach => narration.describe_breach(breach)) == [words]
+}
+
+test "a second report fails, whatever the two say" {
+  endings = [Ending.completed, :abandoned(:no_answer)]
+  run = Run {}.write(0, 10, "abcd", 4).end(0, endings[each(0, 1)]).end(0, endings[each(0, 1)])
+  expect run.breaches() == [:reported_again(0)] and run.verdict().outcome() == :failed
+}
+
+// Returns the fourth rule's breach if three empty requests get these reports next.
+fn Run.after_reports(take self, numbers: [Size]) -> Breach? {
+  for request in numbers {
+    @events.push(:reported(Report { tag: Tag { request, attempt: 0 }, ending: :completed }))
+  }
+
+  judge(List.filled(3, Request { offset: 10, bytes: [] }), @events, @storage).lost
+}
+
+test "the fourth rule names a lost submission, then a report too many, then a missing one" {
+  expect Run {}.write(0, 10, "", 0).after_reports([1, 1, 6]) == :lost(tag(0))
+  expect Run {}.after_reports([1, 2, 2, 6, 1]) == :reported_again(2)
+  expect Run {}.after_reports([1, 6, 6, 1]) == :never_requested(6)
+  expect Run {}.after_reports([0]) == :never_reported(1)
+  expect Run { events: [:cut_off] }.after_reports([2, 0]) == :never_reported(1)
+  expect Run {}.after_reports([2, 0, 1]) is none
 }
