@@ -3,7 +3,7 @@ part proofs/bench
 
 import ./agreement { agree, bytes_stored }
 import ./bugs { Bug }
-import ./client { Client }
+import ./client { Client, turns_per_submission }
 import ./flight { Report }
 import ./format { Completion, Entry, Request }
 import ./ring { Fault, Ring }
@@ -104,7 +104,8 @@ pub fn run(requests: [Request], script: [Fault], bug: Bug? = none) -> List<Step>
   while not (client.is_done() and bench.ring.is_idle()) {
     invariant bench.bug == bug and client.requests == requests
     invariant bench.is_sound(client)
-    decreases (bench.moves_left(client), bench.ticks_to_wait(client))
+    invariant bench.has_enough_turns(client) or client.is_done() and bench.ring.is_idle()
+    decreases (max(script.size - bench.ring.head, 0), bench.moves_left(), bench.ticks_to_wait())
 
     bench.post_all(edit client)
     if bench.is_out_of_turns() {
@@ -112,9 +113,14 @@ pub fn run(requests: [Request], script: [Fault], bug: Bug? = none) -> List<Step>
       break
     }
 
-    if bench.ring.is_idle() { bench.turns += 1 }
-    bench.serve_one(script, client)
-    bench.reap_all(edit client)
+    if bench.ring.is_idle() {
+      bench.turns += 1
+    } else {
+      bench.serve_one(script, client)
+      bench.reap_all(edit client)
+    }
+
+    proof one_more_tick(client, bench.now, bench.ring.results)
     bench.now += 1
   }
 
@@ -145,19 +151,18 @@ fn Bench.report(edit self, report: Report) {
 }
 
 fn Bench.post_all(edit self, edit client: Client) {
-  proved require @is_sound(client)
+  proved require @is_sound(client) and @has_enough_turns(client)
   claim @is_sound(client)
-  claim client.requests == old client.requests
-  claim @moves_left(client) < (old self).moves_left(old client)
-    or identical(@ring, old @ring)
-      and identical(client, old client)
-      and if @ring.has_room() { client.is_waiting(@now) }
+  claim @has_enough_turns(client)
+  claim client.requests == old client.requests and @ring.head == old @ring.head
+  claim @moves_left() < (old self).moves_left() or identical(self, old self)
+  claim if @bug is none and @ring.has_room() { client.is_waiting(@now) }
 
   while not @is_out_of_turns() and client.poll(@client_time(), @ring.has_room()) is some(action) {
-    decreases client.moves_left()
-    invariant @moves_left(client) < (old self).moves_left(old client)
-      or identical(@ring, old @ring) and identical(client, old client)
+    decreases @turn_limit - @turns
+    invariant @moves_left() < (old self).moves_left() or identical(self, old self)
     invariant @is_sound(client)
+    invariant @has_enough_turns(client)
 
     @turns += 1
     match action {
@@ -183,16 +188,20 @@ fn Bench.post_all(edit self, edit client: Client) {
 
 // Only the claims look at the client.
 fn Bench.serve_one(edit self, script: [Fault], client: Client) {
-  proved require @is_sound(client)
+  proved require @is_sound(client) and @has_enough_turns(client)
   claim @is_sound(client)
-  claim @ring.moves_left() < (old @ring).moves_left()
-    or identical(@ring, old @ring) and not @ring.can_serve(@now)
+  claim @has_enough_turns(client)
+  claim identical(self, old self) and not @ring.can_serve(@now)
+    or @ring.head == old @ring.head + 1
+      and (old @ring.head < script.size or @moves_left() < (old self).moves_left())
 
   if not @ring.can_serve(@now) { return }
   number = @ring.head
   fault = script.get(number) else Fault {}
   if number < script.size { @turns = 0 }
+  spec results = @ring.results
   completion = @ring.serve(@now, fault)
+  proof after_serving(client, @now, results, @ring.results)
   prove if @bug is none { agreement.is_orderly(@ring, client.requests) }
   prove if @bug is none { agree(client, @ring) }
   spec earlier = @steps
@@ -202,19 +211,18 @@ fn Bench.serve_one(edit self, script: [Fault], client: Client) {
 }
 
 fn Bench.reap_all(edit self, edit client: Client) {
-  proved require @is_sound(client)
+  proved require @is_sound(client) and @has_enough_turns(client)
   claim @is_sound(client)
-  claim client.requests == old client.requests
-  claim @moves_left(client) < (old self).moves_left(old client)
-    or identical(@ring, old @ring)
-      and identical(client, old client)
-      and if @ring.some_due_time() is some(due) { @now < due }
+  claim @has_enough_turns(client)
+  claim client.requests == old client.requests and @ring.head == old @ring.head
+  claim @moves_left() < (old self).moves_left()
+    or identical(self, old self) and if @ring.some_due_time() is some(due) { @now < due }
 
   while @ring.reap(@now) is some(completion) {
     decreases @ring.moves_left()
-    invariant @moves_left(client) < (old self).moves_left(old client)
-      or identical(@ring, old @ring) and identical(client, old client)
+    invariant @moves_left() < (old self).moves_left() or identical(self, old self)
     invariant @is_sound(client)
+    invariant @has_enough_turns(client)
 
     @record(:reaped(completion))
     believed = match @bug {
@@ -231,7 +239,7 @@ fn Bench.tell(edit self, edit client: Client, completion: Completion) {
   proved require @is_sound(client)
   proved require if @bug is none { @ring.results.has(completion) }
   claim @is_sound(client)
-  claim client.moves_left() <= (old client).moves_left()
+  claim if (old self).has_enough_turns(old client) { @has_enough_turns(client) }
 
   match client.receive(completion) {
     :ignored if @bug?.invented_report(completion) is some(report) => @report(report)

@@ -29,6 +29,7 @@ pub unique type Client {
   posted: ProofOnly<List<Tag>> = proof_only([]),
 } must finish
   // A request has one submission in flight at most.
+  claim @pending.size <= @requests.size
   claim every i, one in @pending {
     every j, other in @pending { i == j or one.flight.tag.request != other.flight.tag.request }
   }
@@ -61,16 +62,39 @@ pub spec fn Client.has_in_flight(self, request: Int) -> Bool {
   any each in @pending { each.flight.tag.request == request }
 }
 
-// Every move by the client makes this smaller. A submission is good for one write and its queries,
-// and there can only be so many submissions before each byte is stored.
-pub spec fn Client.moves_left(self) -> Int {
+// A submission's write and its queries each take a turn and a timeout, and giving up takes a turn.
+pub const turns_per_submission = (1 + max_queries) * (1 + timeout_ticks) + 1
+
+// The most turns that the client needs if the ring, which has stored `results` so far, cuts no more
+// writes short. Every move makes this smaller, and so does every tick that it spends waiting.
+pub spec fn Client.turns_needed(self, now: Int, results: [Completion]) -> Int {
   claim result >= 0
 
-  @pending.sum(each => {
-    submissions = max_empty_completions * (each.flight.size() + 1) - each.empty_completions
-    writes = if each.deadline is none { 1 } else { 0 }
-    (max_queries + 2) * submissions + writes + max_queries - each.queries
-  })
+  @pending.sum(each => each.turns_needed(now, results))
+}
+
+pub spec fn Pending.turns_needed(self, now: Int, results: [Completion]) -> Int {
+  is_cut_short = any served in results {
+    served.tag == @flight.tag and served.count < @flight.size()
+  }
+
+  for_the_rest = if is_cut_short { turns_per_submission } else { 0 }
+  at = @deadline else return turns_per_submission + for_the_rest
+  max(at - now, 0) + (max_queries - @queries) * (1 + timeout_ticks) + 1 + for_the_rest
+}
+
+// The ring has no result for a write that hasn't been posted.
+pub spec fn Client.is_ahead_of(self, results: [Completion]) -> Bool {
+  every each in @pending {
+    each.deadline is not none or every served in results { served.tag != each.flight.tag }
+  }
+}
+
+// No deadline is further off than one timeout.
+pub spec fn Client.has_near_deadlines(self, now: Int) -> Bool {
+  every each in @pending {
+    if each.deadline is some(at) { at <= now + timeout_ticks }
+  }
 }
 
 // Everything in flight has been posted, and has yet to time out.
@@ -168,8 +192,12 @@ pub fn Client.poll(edit self, now: Int, has_room: Bool) -> Action? {
   claim if result is none {
     identical(self, old self) and if has_room { @is_waiting(now) }
   } else {
-    @moves_left() < (old self).moves_left()
+    every results: List<Completion> {
+      @turns_needed(now, results) < (old self).turns_needed(now, results)
+    }
   }
+
+  claim if (old self).has_near_deadlines(now) { @has_near_deadlines(now) }
 
   if @pending.find_where(each => each.is_due(now) and each.queries == max_queries) is some(index) {
     Pending { flight, .. } = @pending.remove(index)
@@ -235,10 +263,18 @@ pub fn Client.receive(edit self, completion: Completion) -> Reaction {
   }
 
   claim @requests == old @requests and @posted == old @posted
-  claim if result is :ignored {
-    identical(self, old self)
-  } else {
-    @moves_left() < (old self).moves_left()
+  claim if result is :ignored { identical(self, old self) }
+  claim every now: Int {
+    if (old self).has_near_deadlines(now) { @has_near_deadlines(now) }
+  }
+
+  // A resubmission needs only the turns that were set aside when its write was cut short.
+  claim every now: Int {
+    every results: List<Completion> {
+      if results.has(completion) and @is_ahead_of(results) {
+        @turns_needed(now, results) <= (old self).turns_needed(now, results)
+      }
+    }
   }
 
   Completion { tag, count } = completion

@@ -32,6 +32,9 @@ pub type Replay {
   }
 
 pub fn Replay.new(take scenario: Scenario, bug: Bug?) -> Replay {
+  // Every run ends in a verdict.
+  claim terminates
+
   // It's the whole run of this scenario, with this client.
   claim result.scenario == old scenario and result.bug == bug
   claim result.requests == result.scenario.requests()

@@ -12,6 +12,7 @@ spec fn Bench.is_sound(self, client: Client) -> Bool {
         and bytes_are_right(@steps, @ring, client.requests)
         and reports_are_right(events, client)
         and nothing_is_lost(events, client)
+        and not rules.was_cut_off(events)
     }
 }
 
@@ -28,6 +29,7 @@ proof fn sound_by_parts(bench: Bench, client: Client) {
   require if bench.bug is none { bytes_are_right(bench.steps, bench.ring, client.requests) }
   require if bench.bug is none { reports_are_right(events_of(bench.steps), client) }
   require if bench.bug is none { nothing_is_lost(events_of(bench.steps), client) }
+  require if bench.bug is none { not rules.was_cut_off(events_of(bench.steps)) }
   claim bench.is_sound(client)
 }
 
@@ -97,15 +99,43 @@ proof fn one_more_step(earlier: [Step], steps: [Step], client: Client) {
   }
 }
 
-// A run ends, because each tick either uses up a move or brings one nearer. A post gives the ring
-// two more moves, so the client's count for three.
-spec fn Bench.moves_left(self, client: Client) -> Int {
-  3 * client.moves_left() + @ring.moves_left()
+// A run ends whatever the client does, because each tick uses up a fault or a move, or else brings
+// one nearer. A post gives the ring two more moves, so a turn counts for three.
+spec fn Bench.moves_left(self) -> Int { 3 * max(@turn_limit - @turns, 0) + @ring.moves_left() }
+
+spec fn Bench.ticks_to_wait(self) -> Int {
+  max(@ring.resumes_at - @now, 0) + max((@ring.some_due_time() else @now) - @now, 0)
 }
 
-spec fn Bench.ticks_to_wait(self, client: Client) -> Int {
-  deadline = if client.pending.first() is some(first) { first.deadline else @now } else { @now }
-  max(deadline - @now, 0)
-    + max(@ring.resumes_at - @now, 0)
-    + max((@ring.some_due_time() else @now) - @now, 0)
+// After the latest fault, the correct client needs two submissions at most for each request: the
+// one that's in flight, and one for the rest.
+spec fn Bench.has_enough_turns(self, client: Client) -> Bool {
+  if @bug is none {
+    most = 2 * turns_per_submission * client.requests.size
+    most < @turn_limit
+      and client.has_near_deadlines(@now)
+      and @turns + client.turns_needed(@now, @ring.results) <= most
+  }
+}
+
+proof fn one_more_tick(client: Client, now: Int, results: [Completion]) {
+  claim client.turns_needed(now + 1, results) <= client.turns_needed(now, results)
+  claim if client.is_waiting(now) and not client.pending.is_empty() {
+    client.turns_needed(now + 1, results) < client.turns_needed(now, results)
+  }
+}
+
+// Only a write that's cut short can make the client need more turns, and never more than the most.
+proof fn after_serving(client: Client, now: Int, before: [Completion], after: [Completion]) {
+  claim if client.has_near_deadlines(now) {
+    client.turns_needed(now, after) <= 2 * turns_per_submission * client.requests.size
+  }
+
+  claim if every served in after {
+    before.has(served) or every each in client.pending {
+      served.tag != each.flight.tag or served.count == each.flight.size()
+    }
+  } {
+    client.turns_needed(now, after) <= client.turns_needed(now, before)
+  }
 }
