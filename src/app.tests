@@ -1,6 +1,7 @@
 // A Session runs the screens with no terminal.
 import extra/tui { Frame }
-import ./library
+import ./library { Scenario }
+import ./ring { Fault }
 
 const down = "\x1b[B"
 const left = "\x1b[D"
@@ -212,6 +213,13 @@ test "a fault has the same entry number in the script and in the log" {
   var user = User {}
   expect user.press("wrap").contains("entry #5: cut to 2 bytes, reorder")
   expect user.press("\r" + " ".repeat(19)).contains("#5  ring stores 2 of E1's 9 bytes")
+}
+
+test "a long run's ticks and entry numbers don't run into the words beside them" {
+  script = List.filled(4, Fault { short: 1, stall: 255 }) + List.filled(96, Fault { short: 1 })
+  scenario = Scenario { name: "long", summary: "", payloads: ["x".repeat(101)], script }
+  var user = User { app: App { bug: :waits_forever, replay: Replay.new(scenario, :waits_forever) } }
+  expect user.press("v").contains("t1120 #101 ring stores 1 of A101's 1 byte")
 }
 
 // Returns the text on the screen after this many beats of playing.

@@ -24,6 +24,14 @@ test "Ctrl-C isn't a success" {
   expect main() == 130
 }
 
+test "Ctrl-C still quits after a run that was cut off" {
+  run_as_written()
+  Stdin.after(1s, "drop-completion" + "\t".repeat(7) + "\rv")
+  Stdin.after(2s, "\x1b")
+  Stdin.after(3s, "\x03")
+  expect main() == 130 and Stdout.out.contains("never finished")
+}
+
 test "the terminal is put back after SIGTERM" {
   run_as_written()  // If the signal were lost, the program would rightly keep running.
   Signals.after(1s, :term)

@@ -55,8 +55,8 @@ fn log(replay: Replay) {
       step = replay.steps[index]
       style = Style { color: event_color(step.event), bold: index == replay.position - 1 }
       ui.styled_text([
-        Run { text: "t{step.tick}".pad_end(5), style: Style { dim: true } },
-        Run { text: entry_label(step.event).pad_end(4), style: Style { dim: true } },
+        Run { text: "t{step.tick} ".pad_end(5), style: Style { dim: true } },
+        Run { text: "{entry_label(step.event)} ".pad_end(4), style: Style { dim: true } },
         Run { text: narration.describe_event(step.event), style },
       ])
     })
