@@ -1,11 +1,7 @@
 # Notes
 
 ## Open questions
-- **What should a client do about a dropped completion?** The bytes may be in storage already, so resubmitting could store them twice. SPEC.md leaves the ring's format open, so this ring has a second kind of entry, a *query*, which asks how many bytes a write stored. A real ring without one leaves a client no safe choice but to abandon the write.
-- **Does an abandoned request break "the bytes stored equal the requested bytes"?** SPEC.md asks for both. Here an abandoned request may have stored just a first part of its bytes, each once and with no gap. The verdict says ABANDONED for such a run, and not PASS or FAIL.
-- **How does a developer bring their own client or scripts?** SPEC.md gives no format for either, so both are part of the source.
-- **May an abandoned write still reach storage?** Here it may, as in stall-until-abandoned, since the ring can't cancel an entry. So whoever retries an abandoned request can store bytes twice, and no scenario tries that. The other way is for the client to hold its report until the ring has served the write.
-- **How large may a scenario be?** The runner is made for a few short payloads. A larger one is judged correctly, but its panels are cut off and don't scroll. Each step keeps a copy of the ring, so eight 4 KB requests with 32 short writes take about 375 MB.
+None.
 
 ## Rules that must always hold
 1. A resubmission starts at the original offset plus the bytes already completed, never earlier and never later.
@@ -19,7 +15,8 @@
 Rules 1, 2 and 4 are about the correct client. A planted bug is there to break them, and rule 5 covers that.
 
 ## Other rules
-- If a client reports a request as both completed and abandoned, the verdict holds it to "completed".
+- If a client reports a request as both completed and abandoned, that breaks rule 4, and rule 2 holds it to "completed".
+- Each step keeps a copy of the ring, so a scenario far beyond README.md's size takes a lot of memory: about 375 MB for eight 4 KB requests with 32 short writes. It's judged correctly, but its panels are cut off and don't scroll.
 - A scenario's requests lie end to end from offset 1000.
 - Writing a byte again is a duplicate, even if the value is the same.
 - A reordered completion waits until another has been reaped. If several are waiting, they come out last first.

@@ -18,32 +18,36 @@ The ring has four slots, and serves one entry a tick, in order. An entry is a *w
 
 Requests are named A, B, C, and A's submissions are A1, A2 and so on. After a short completion, the client resubmits the rest. After 8 ticks of silence it posts a query, since a blind retry could store bytes twice. It abandons a request after three unanswered queries, or three completions in a row that stored nothing.
 
-**A run is cut off once the client has taken 100 turns for each request,** counted from the start, and afresh each time the ring serves an entry that the script lists. A turn is a post or a report that the client is polled for, or a tick in which the ring is idle, so stalls and delays cost it nothing. The last step then reads "run cut off: the client never finished". The verdict is FAIL, with the rules judged on what had happened by then.
+An abandoned request may hold just a first part of its bytes. **An abandoned write may still reach storage,** as in stall-until-abandoned, since the ring can't cancel an entry. So whoever retries an abandoned request can store bytes twice.
+
+**A run is cut off once the client has taken 100 turns for each request,** counted from the start, and afresh each time the ring serves an entry that the script lists. A turn is a post or a report that the client is polled for, or a tick in which the ring is idle, so stalls and delays cost it nothing. The last step then reads "run cut off: the client never finished". The verdict is FAIL, with the rules judged on what had happened by then. The limit can't stop a client that loops forever inside one call of `poll` or `receive`.
 
 The verdict is PASS, FAIL with one breach of each broken rule, or ABANDONED if no rule was broken but the client gave up on a request. The breach is the earliest, except that a bad byte is the one with the lowest offset in a request.
 
 "Every submission is accounted for" also requires exactly one report for each request, even an empty one, and none for anything else. Its line names the first of these that applies: a submission that was silently lost, the earliest report too many, the first request with no report, and a client that never finished.
 
-To add a scenario, list it in src/library.stet. At 80 by 24 there's room for nine requests of up to 14 bytes. The client is in src/client.stet, and the ring's format in src/format.stet.
+Your own scripts and client go in the source. To add a scenario, list it in src/library.stet. At 80 by 24 there's room for nine requests of up to 14 bytes. The client is in src/client.stet, and the ring's format in src/format.stet.
 
 ## What's proved
 The four rules are written out in src/rules.stet, and the proofs cover every script and any list of payloads. They cover the client as it is here, with or without a planted bug. If you change it, run `stet prove`, because `stet build` doesn't check them.
 
 **A run with the correct client** keeps all four rules, so its verdict is never FAIL.
+- It's never cut off, however many faults the script has and however long its stalls and delays are.
 - Each write starts at its request's offset plus the bytes that the ring has stored of it, and holds exactly the rest.
 - At every step, no byte has been stored twice, skipped or stored outside a request. A request that's reported completed has exactly its bytes in storage, then and at the end. An abandoned one has a first part of them.
 - Each request has exactly one report in the run, and no submission is lost. The compiler also refuses code that drops a submission without completing, resubmitting or abandoning it.
 - When the client is handed a completion for a posted submission that's still in flight, it acts on it. It gives up only when its query count or its count of empty completions is at the limit, or a completion claims too much.
 
 **Any run,** even with a planted bug:
-- It can't go on forever, and by its end the ring has served every entry.
+- It can't go on forever, and nor can working out its verdict. Either its last step says that it was cut off, or the ring has served every entry.
 - The ring stores just the bytes that it reports, and never hands over a completion for more than was submitted under its tag. So long as queries are about writes that were posted, an answer is the count that a write with that tag stored.
 - The steps have every entry that was posted, and account for every byte that was stored.
 
 **The verdict:**
 - It's worked out from the steps and the final storage of the run that's being shown. That's the whole run of its scenario, with the chosen client.
 - It marks a rule as broken just when that rule was, and it's FAIL just when any was. Otherwise it's ABANDONED if the client gave up on a request, and PASS if it didn't.
-- After a PASS, storage has each requested byte written exactly once, and no others. After a PASS or an ABANDONED, every request that reached the ring has a report, and none was reported completed before the ring had stored all of its bytes.
+- A run that was cut off is a FAIL.
+- After a PASS, storage has each requested byte written exactly once, and no others. After a PASS or an ABANDONED, each request was reported exactly once, nothing else was reported, and no request was reported completed before the ring had stored all of its bytes.
 
 The proofs stop at the run and the verdict as data, before they're drawn. They're about the bench's lockstep, in which the client and the ring take turns. They don't rule out a panic, or running out of memory.
 
@@ -54,6 +58,8 @@ A post into a full ring, serving an empty or stalled one, and any overflow or ba
 - That the client gets its requests through when the ring lets it, and how it counts ticks, queries and empty completions. A client that gave up too soon would still keep all four rules.
 - The byte rule when the client and the ring run at the same time, each at its own pace. A simulation checks that at each step.
 - That each fault strikes its own entry and does what it says, and that every completion that arrives is in the steps and is handed to the client.
+- Just when a faulty client is cut off, and that waits-forever isn't while its answer is still to come.
+- That an edited client which goes silent, or posts or reports forever, gets its verdict within two seconds on the library's scenarios. test/edited-clients.sh makes those edits in a copy of the client.
 - Which breach the verdict names when a rule is broken.
 - That no run panics.
 - The search, the planted bugs and the screens, including the verdict's words.
