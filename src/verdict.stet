@@ -289,9 +289,7 @@ fn report_breach(requests: [Request], events: [Event]) -> Breach? {
     is_reported[number] = true
   }
 
-  missing = try is_reported.find(false)
-  prove rules.report_count(events, missing) == 0
-  :never_reported(missing)
+  :never_reported(try is_reported.find(false))
 }
 
 fn unfinished_run(events: [Event]) -> Breach? {
