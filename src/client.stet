@@ -63,7 +63,7 @@ pub spec fn Client.has_in_flight(self, request: Int) -> Bool {
 }
 
 // A submission's write and its queries each take a turn and a timeout, and giving up takes a turn.
-pub const turns_per_submission = (1 + max_queries) * (1 + timeout_ticks) + 1
+pub spec fn turns_per_submission() -> Int { (1 + max_queries) * (1 + timeout_ticks) + 1 }
 
 // The most turns that the client needs if the ring, which has stored `results` so far, cuts no more
 // writes short. Every move makes this smaller, and so does every tick that it spends waiting.
@@ -78,8 +78,8 @@ pub spec fn Pending.turns_needed(self, now: Int, results: [Completion]) -> Int {
     served.tag == @flight.tag and served.count < @flight.size()
   }
 
-  for_the_rest = if is_cut_short { turns_per_submission } else { 0 }
-  at = @deadline else return turns_per_submission + for_the_rest
+  for_the_rest = if is_cut_short { turns_per_submission() } else { 0 }
+  at = @deadline else return turns_per_submission() + for_the_rest
   max(at - now, 0) + (max_queries - @queries) * (1 + timeout_ticks) + 1 + for_the_rest
 }
 

@@ -111,7 +111,7 @@ spec fn Bench.ticks_to_wait(self) -> Int {
 // one that's in flight, and one for the rest.
 spec fn Bench.has_enough_turns(self, client: Client) -> Bool {
   if @bug is none {
-    most = 2 * turns_per_submission * client.requests.size
+    most = 2 * turns_per_submission() * client.requests.size
     most < @turn_limit
       and client.has_near_deadlines(@now)
       and @turns + client.turns_needed(@now, @ring.results) <= most
@@ -128,7 +128,7 @@ proof fn one_more_tick(client: Client, now: Int, results: [Completion]) {
 // Only a write that's cut short can make the client need more turns, and never more than the most.
 proof fn after_serving(client: Client, now: Int, before: [Completion], after: [Completion]) {
   claim if client.has_near_deadlines(now) {
-    client.turns_needed(now, after) <= 2 * turns_per_submission * client.requests.size
+    client.turns_needed(now, after) <= 2 * turns_per_submission() * client.requests.size
   }
 
   claim if every served in after {
