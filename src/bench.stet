@@ -171,6 +171,9 @@ fn Bench.post_all(edit self, edit client: Client) {
       :post(entry) => {
         number = @ring.posted.size
         @ring.post(entry)
+
+        // Without this step, the proof needs the longer search.
+        prove if @bug is none { agree(client, @ring) }
         spec earlier = @steps
         @record(:posted(number, entry))
         proof one_more_step(earlier, @steps, client)
