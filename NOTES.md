@@ -10,13 +10,16 @@ None.
 4. Every submission ends up completed, resubmitted or reported as abandoned. None is silently lost. Each request is reported exactly once, even an empty one, and nothing else is reported.
 5. The verdict never passes a run that broke one of those rules.
 6. Every run ends in a verdict, and one that was cut off is a FAIL.
-7. The correct client is never cut off and never gets FAIL, under any script.
+7. The correct client is never cut off and never gets FAIL, under any script, and so on any file that's accepted.
+8. A scenario file is run exactly as written, or refused whole.
+9. The check gives each run the verdict that the screen gives it, and exits 0 only if every scenario ran and none was bad.
+10. At 80 by 24, every accepted scenario shows its whole verdict, and the picker shows all its requests.
 
 Rules 1, 2 and 4 are about the correct client. A planted bug is there to break them, and rule 5 covers that.
 
 ## Other rules
 - If a client reports a request as both completed and abandoned, that breaks rule 4, and rule 2 holds it to "completed".
-- Each step keeps a copy of the ring, so a scenario far beyond README.md's size takes a lot of memory: about 375 MB for eight 4 KB requests with 32 short writes. It's judged correctly, but its panels are cut off and don't scroll.
+- Each step keeps a copy of the ring, so a scenario in the source that's far beyond a file's limits takes a lot of memory: about 375 MB for eight 4 KB requests with 32 short writes. It's judged correctly, but its panels are cut off and don't scroll.
 - A scenario's requests lie end to end from offset 1000.
 - Writing a byte again is a duplicate, even if the value is the same.
 - A reordered completion waits until another has been reaped. If several are waiting, they come out last first.
@@ -24,4 +27,10 @@ Rules 1, 2 and 4 are about the correct client. A planted bug is there to break t
 - A timeout runs from when an entry is posted, and not while it waits for a free slot.
 - A run goes on until the ring is idle, even if the client is done. One that's cut off stops at once, and whatever is in flight gets no report.
 - Changing the client during a run starts that run again, or shows the new verdict if the old one was showing.
-- The exit code doesn't depend on a verdict. It's 0 after a quit, 130 after Ctrl-C and 1 if there's no terminal.
+- The screen's exit code doesn't depend on a verdict. It's 0 after a quit, 130 after Ctrl-C and 1 if there's no terminal.
+- `may-abandon` matters only to the check. The screen says ABANDONED either way.
+- The command line is checked first, and then each file in turn, from its top. A scenario with no request is met at the next `scenario` line, or at the end of its file.
+- A file may begin with a byte-order mark, a comment may be indented, and a number may have leading zeros. A # later in a line is an ordinary character.
+- A summary may be empty, and needn't be ASCII. Its limit counts Unicode characters, without the blanks at either end. A tab inside it becomes a space.
+- If the picker has no room for all of a summary, as with wide characters, it's cut short there.
+- Completions that don't fit in the Ring panel are counted, as the picker's faults are.
