@@ -13,6 +13,8 @@ pub data Scenario {
   payloads: List<Text>,
   // The nth fault goes to the nth entry that's posted, whether that's a write or a query.
   script: List<Fault>,
+  // The check accepts a run in which the client gives up.
+  may_abandon: Bool = false,
 }
 
 // Each request begins where the last one ends, so a write that overruns hits its neighbor.
@@ -90,6 +92,7 @@ pub const scenarios: List<Scenario> = [
     summary: "The ring stops making progress on a write, and the client has to give up and say so.",
     payloads: one_write,
     script: [Fault { short: 4 }, Fault { short: 0 }, Fault { short: 0 }, Fault { short: 0 }],
+    may_abandon: true,
   },
   Scenario {
     name: "drop-completion",
@@ -109,6 +112,7 @@ pub const scenarios: List<Scenario> = [
     summary: "Nothing is ever heard of one write, while the other goes through.",
     payloads: two_writes,
     script: [Fault { short: 7, delivery: :dropped }, well, drop, drop, drop],
+    may_abandon: true,
   },
   Scenario {
     name: "delay-within-timeout",
@@ -151,6 +155,7 @@ pub const scenarios: List<Scenario> = [
     summary: "A stall outlasts the client's patience. The abandoned write still reaches storage.",
     payloads: one_write,
     script: [Fault { short: 5, stall: 40 }],
+    may_abandon: true,
   },
   Scenario {
     name: "everything-at-once",

@@ -1,15 +1,22 @@
 // ring-faults
 //
-// Takes over the terminal, and shows the runner until the user quits.
+// Takes over the terminal, and shows the runner until the user quits. With --check, it prints
+// each scenario's verdict instead.
 import cli
 import io
 import screen_io { ScreenIo }
 import terminal
 import extra/term_ui as ui
 import ./app { App, show }
+import ./check
+import ./library
 
 // Picks a fault script by name, and steps through it on a simulated submission ring.
-data Options is cli.Cli {}
+data Options {
+  check: Bool,  // print a line for each scenario, without the screen
+}
+
+Options is cli.Cli
 
 // How long the program has to finish after a signal such as SIGTERM.
 const time_to_stop = 5s
@@ -28,7 +35,9 @@ fn run_on_screen(edit app: App) -> ui.Ending {
 }
 
 fn main() -> u8 {
-  _ = cli.read<Options>("ring-faults") catch e { return cli.report(e) }
+  options = cli.read<Options>("ring-faults") catch e { return cli.report(e) }
+  if options.check { return check.run(library.scenarios, none) }
+
   var app = App.new()
   ending = run_on_screen(edit app) catch e {
     return io.report(1, "ring-faults: can't use the terminal: {e}")

@@ -43,3 +43,26 @@ test "it says so if there's no terminal" {
   Terminal.attached = false
   expect main() == 1 and Log.lines.any(line => line.contains("can't use the terminal"))
 }
+
+data Ran { exit_code: u8 = 0, lines: List<Text> = [], error: Text = "" }
+
+// Runs main to its end, with no terminal.
+fn command(arguments: Str) -> Ran {
+  Env.arguments = arguments.words().map(word => copy word)
+  Terminal.attached = false
+  Stdout.out.clear()
+  Log.lines.clear()
+  exit_code = main()
+  lines = Stdout.out.utf8_lossy().lines().map(line => copy line)
+  Ran { exit_code, lines, error: Log.lines.join("\n") }
+}
+
+test "the check runs the library in the picker's order" {
+  lines = library.scenarios.map(scenario => {
+    word = if scenario.name.ends_with("-until-abandoned") { "ABANDONED" } else { "PASS" }
+    "{scenario.name}: {word}"
+  })
+
+  expect lines[0] == "clean-run: PASS"
+  expect command("--check") == Ran { lines: lines + ["17 checked, 0 bad"] }
+}
