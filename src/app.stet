@@ -14,7 +14,7 @@ pub type App {
   // The run on screen is by the client that's chosen.
   claim if @replay is some(current) { current.bug == @bug }
 
-pub fn App.new() -> App { App {} }
+pub fn App.new(bug: Bug?) -> App { App { bug } }
 
 // This runs again after every key or timer, so change the state only inside a handler.
 pub fn show(edit app: App) {

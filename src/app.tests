@@ -11,7 +11,7 @@ const end = "\x1b[F"
 const page_up = "\x1b[5~"
 const escape = "\x1b"
 
-type User { app: App = App.new(), session: ui.Session = ui.Session.new((80, 24)) }
+type User { app: App = App.new(none), session: ui.Session = ui.Session.new((80, 24)) }
 
 fn User.frame(edit self) -> Frame {
   edit app = @app

@@ -5,18 +5,29 @@
 import cli
 import io
 import screen_io { ScreenIo }
+import system
 import terminal
 import extra/term_ui as ui
 import ./app { App, show }
+import ./bugs { Bug }
 import ./check
 import ./library
 
 // Picks a fault script by name, and steps through it on a simulated submission ring.
 data Options {
-  check: Bool,  // print a line for each scenario, without the screen
+  check: Bool,               // print a line for each scenario, without the screen
+  client: Text = "correct",  // the client to run, which may be a planted bug
 }
 
-Options is cli.Cli
+Options is cli.Cli { client as "--client NAME" }
+
+// Returns none for the correct client.
+fn bug_named(name: Str) -> Bug? {
+  if name == "correct" { return none }
+  if Bug.all.first_where(bug => bug.title == name) is some(bug) { return bug }
+  titles = system.unquoted_line(Bug.all.map(bug => bug.title).join(", "))
+  fail cli.invalid("ring-faults", "--client has to be one of correct, {titles}")
+}
 
 // How long the program has to finish after a signal such as SIGTERM.
 const time_to_stop = 5s
@@ -36,9 +47,10 @@ fn run_on_screen(edit app: App) -> ui.Ending {
 
 fn main() -> u8 {
   options = cli.read<Options>("ring-faults") catch e { return cli.report(e) }
-  if options.check { return check.run(library.scenarios, none) }
+  bug = bug_named(options.client) catch e { return cli.report(e) }
+  if options.check { return check.run(library.scenarios, bug) }
 
-  var app = App.new()
+  var app = App.new(bug)
   ending = run_on_screen(edit app) catch e {
     return io.report(1, "ring-faults: can't use the terminal: {e}")
   }

@@ -2,6 +2,7 @@
 import sockets { FakeSignals }
 import system { FakeEnv, FakeLog, FakeStdin, FakeStdout }
 import unix { FakeTerminal }
+import extra/tui
 
 with Env = FakeEnv.new(),
   Log = FakeLog.new(),
@@ -65,4 +66,37 @@ test "the check runs the library in the picker's order" {
 
   expect lines[0] == "clean-run: PASS"
   expect command("--check") == Ran { lines: lines + ["17 checked, 0 bad"] }
+}
+
+test "the check runs the client that's named" {
+  ran = command("--check --client waits-forever")
+  expect ran.lines.has("drop-completion: FAIL: A1 was silently lost")
+  expect ran.lines.has("delay-past-resubmit: PASS (fault 3 never struck)")
+  expect ran.lines.has("stall-until-abandoned: PASS")
+  expect ran.lines.last() == "17 checked, 5 bad" and ran.exit_code == 1
+  expect command("--check --client correct") == command("--check")
+}
+
+// Plays main's output on a terminal emulator, up to where it leaves the full screen.
+fn last_screen() -> Text {
+  var pane = tui.Pane.new(80, 24, 0)
+  _ = pane.push(Stdout.out.cut_bytes("\x1b[?1049l").0)
+  pane.frame(0).text()
+}
+
+test "the screen starts with the client that's named" {
+  run_as_written()
+  bug = each(Bug.all)
+  Env.arguments = ["--client", bug.title]
+  Stdin.after(1s, "\x1b")
+  expect main() == 0 and last_screen().contains("Client: {bug.title}.")
+}
+
+test "any other client is refused, with the nine names" {
+  ran = command(each("--check ", "") + "--client " + each("nobody", "skips_a_byte", "Correct"))
+  expect ran.exit_code == 2 and ran.lines.is_empty()
+  expect ran.error.contains(
+    "correct, restarts, skips-a-byte, ignores-count, retries-blindly, assumes-order, "
+      + "gives-up-quietly, waits-forever, reports-again"
+  )
 }
