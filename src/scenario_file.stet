@@ -1,0 +1,170 @@
+// Reads the text of a scenario file. README.md describes the format.
+import unicode
+import ./library { Scenario }
+import ./ring { Delivery, Fault }
+
+pub table Problem    | fix: Str {
+  unknown_keyword    | "begin the line with scenario, summary, write, fault or may-abandon"
+  outside_scenario   | "put a scenario line before this one"
+  bad_name           | "give the scenario a name of 1 to 30 lowercase letters, digits or hyphens"
+  name_taken         | "choose another name, since a scenario in a file or the library has this one"
+  no_request         | "give this scenario at least one write"
+  tenth_request      | "give a scenario at most nine writes"
+  bad_request        | "give write at most 14 printable ASCII characters, with no space"
+  bad_summary        | "give summary at most 160 printable characters"
+  second_summary     | "give a scenario at most one summary"
+  bad_may_abandon    | "put nothing after may-abandon"
+  second_may_abandon | "give a scenario at most one may-abandon"
+  bad_entry          | "give fault an entry number from 1 to 255, in plain digits"
+  entry_taken        | "put all of this entry's effects on one fault line"
+  no_effect          | "give the fault at least one of cut, stall, drop, reorder and delay"
+  unknown_effect     | "use only the effects cut BYTES, stall TICKS, drop, reorder and delay TICKS"
+  repeated_effect    | "give each effect at most once"
+  second_delivery    | "give at most one of drop, reorder and delay"
+  bad_bytes          | "give cut a number of bytes from 0 to 255, in plain digits"
+  bad_ticks          | "give stall or delay a number of ticks from 1 to 255, in plain digits"
+}
+
+// Lines are numbered from 1.
+pub data Mistake { line_number: Int, problem: Problem }
+
+const blanks = ascii_set(" \t")
+
+// A scenario whose lines are still being read.
+type Draft { line_number: Int, scenario: Scenario, has_summary: Bool = false }
+
+// Returns the file's scenarios in order, and adds their names to those that are taken. It fails at
+// the first mistake that it meets.
+pub fn parse(text: Str, edit taken: Set<Text>) -> List<Scenario> {
+  var scenarios = List<Scenario>(), draft: Draft? = none
+  for index, line in text.lines() {
+    line_number = index + 1
+    (keyword, rest) = split_first_word(line)
+    if keyword.is_empty() or keyword.starts_with("#") { continue }
+    if keyword == "scenario" and draft.take() is some(done) { scenarios.push(done.finish()) }
+    {
+      if keyword == "scenario" {
+        draft = Draft.new(line_number, rest, edit taken)
+      } else {
+        edit current = draft else fail Problem.outside_scenario
+        current.add(keyword, rest)
+      }
+    } catch problem {
+      fail Mistake { line_number, problem }
+    }
+  }
+
+  if draft.take() is some(done) { scenarios.push(done.finish()) }
+  scenarios
+}
+
+// Returns a line's first word and the rest of it, with no blanks around either.
+fn split_first_word(line: Str) -> (Str, Str) {
+  trimmed = line.trim_chars(blanks)
+  end = trimmed.find_in(blanks) else trimmed.size
+  (trimmed[..end], trimmed[end..].trim_chars(blanks))
+}
+
+fn Draft.new(line_number: Int, name: Str, edit taken: Set<Text>) -> Draft {
+  is_name = 1 <= name.size <= 30 and name.bytes.all(byte => byte is 'a'..='z' | '0'..='9' | '-')
+  if not is_name { fail Problem.bad_name }
+  if taken.has(name) { fail Problem.name_taken }
+  taken.add(name)
+  Draft { line_number, scenario: Scenario { name, summary: "", payloads: [], script: [] } }
+}
+
+fn Draft.finish(take self) -> Scenario {
+  if @scenario.payloads.is_empty() {
+    fail Mistake { line_number: @line_number, problem: :no_request }
+  }
+
+  @scenario
+}
+
+fn Draft.add(edit self, keyword: Str, rest: Str) {
+  match keyword {
+    "write" => add_request(edit @scenario.payloads, rest)
+    "fault" => add_fault(edit @scenario.script, rest)
+    "summary" => {
+      if @has_summary { fail Problem.second_summary }
+      @scenario.summary = parse_summary(rest)
+      @has_summary = true
+    }
+    "may-abandon" => {
+      if not rest.is_empty() { fail Problem.bad_may_abandon }
+      if @scenario.may_abandon { fail Problem.second_may_abandon }
+      @scenario.may_abandon = true
+    }
+    else => fail Problem.unknown_keyword
+  }
+}
+
+fn add_request(edit payloads: List<Text>, text: Str) {
+  if payloads.size >= 9 { fail Problem.tenth_request }
+  if text.size > 14 or not text.bytes.all(byte => byte is '!'..='~') { fail Problem.bad_request }
+  payloads.push(text)
+}
+
+fn parse_summary(text: Str) -> Text {
+  summary = text.replace("\t", " ")
+  if summary.char_count() > 160 or not summary.char_list().all(char => unicode.is_printable(char)) {
+    fail Problem.bad_summary
+  }
+
+  summary
+}
+
+fn add_fault(edit script: List<Fault>, text: Str) {
+  (digits, effects) = split_first_word(text)
+  number = parse_number(digits, 1) else fail Problem.bad_entry
+  index = Int(number) - 1
+
+  // Every effect changes something, so an entry that goes well has had no fault line.
+  if (script.get(index) else Fault {}) != Fault {} { fail Problem.entry_taken }
+  fault = parse_effects(effects)
+  script.grow_to(index + 1, Fault {})
+  script[index] = fault
+}
+
+fn parse_effects(text: Str) -> Fault {
+  if text.is_empty() { fail Problem.no_effect }
+  var fault = Fault {}, rest = text
+  while not rest.is_empty() {
+    match next_word(edit rest) {
+      "cut" => {
+        if fault.short is not none { fail Problem.repeated_effect }
+        fault.short = Int(parse_number(next_word(edit rest), 0) else fail Problem.bad_bytes)
+      }
+      "stall" => {
+        if fault.stall > 0 { fail Problem.repeated_effect }
+        fault.stall = parse_ticks(next_word(edit rest))
+      }
+      "drop" => set_delivery(edit fault, :dropped)
+      "reorder" => set_delivery(edit fault, :reordered)
+      "delay" => set_delivery(edit fault, :delayed(parse_ticks(next_word(edit rest))))
+      else => fail Problem.unknown_effect
+    }
+  }
+
+  fault
+}
+
+// Returns "" if no word is left.
+fn next_word(edit text: Str) -> Str {
+  (word, rest) = split_first_word(text)
+  text = rest
+  word
+}
+
+fn set_delivery(edit fault: Fault, delivery: Delivery) {
+  if fault.delivery is not :prompt { fail Problem.second_delivery }
+  fault.delivery = delivery
+}
+
+fn parse_ticks(word: Str) -> u8 { parse_number(word, 1) else fail Problem.bad_ticks }
+
+// Accepts plain digits, from `least` to 255.
+fn parse_number(word: Str, least: u8) -> u8? {
+  number = try u8.of(try word.parse_digits(10))
+  if number >= least { number } else { none }
+}

@@ -1,0 +1,113 @@
+fn parsed(text: Str) -> List<Scenario> {
+  var taken = Set.of(["short-write"].map(name => copy name))
+  parse(text, edit taken)
+}
+
+fn mistake_in(text: Str) -> (Int, Problem)? {
+  _ = parsed(text) catch mistake { return (mistake.line_number, mistake.problem) }
+  none
+}
+
+// What's wrong with this line, if it follows a scenario's name and one request.
+fn problem_with(line: Str) -> Problem? {
+  (line_number, problem) = try mistake_in("scenario x\nwrite abc\n{line}\n")
+  expect line_number == 3
+  problem
+}
+
+const torn = """
+  # Seen in production
+  scenario torn-journal
+  summary A write is cut short, and nobody is told.
+  write journal-entry
+  write commit-mark
+  fault 1 cut 6 drop
+  fault 4 delay 5 stall 2
+  """
+
+test "a file is read as written, however its lines end" {
+  text = each(torn, "\u{feff}" + torn).replace("\n", each("\n", "\r\n", " \t\n\n\t "))
+    + each("", "\n", "\r\n")
+  expect parsed(text) == [
+    Scenario {
+      name: "torn-journal",
+      summary: "A write is cut short, and nobody is told.",
+      payloads: ["journal-entry", "commit-mark"],
+      script: [
+        Fault { short: 6, delivery: :dropped },
+        Fault {},
+        Fault {},
+        Fault { delivery: :delayed(5), stall: 2 },
+      ],
+    },
+  ]
+}
+
+test problem_with {
+  "fault 0 drop"                          => :bad_entry
+  "fault 256 drop"                        => :bad_entry
+  "fault"                                 => :bad_entry
+  "fault +1 drop"                         => :bad_entry
+  "fault 1"                               => :no_effect
+  "fault 1 cut"                           => :bad_bytes
+  "fault 1 cut -1"                        => :bad_bytes
+  "fault 1 cut 256"                       => :bad_bytes
+  "fault 1 stall 0"                       => :bad_ticks
+  "fault 1 delay 0"                       => :bad_ticks
+  "fault 1 delay 99999999999999999999"    => :bad_ticks
+  "fault 1 drop reorder"                  => :second_delivery
+  "fault 1 delay 1 delay 1"               => :second_delivery
+  "fault 1 cut 2 cut 3"                   => :repeated_effect
+  "fault 1 cut 0 cut 0"                   => :repeated_effect
+  "fault 1 stall 1 drop stall 1"          => :repeated_effect
+  "fault 1 dorp"                          => :unknown_effect
+  "fault 1 drop 2"                        => :unknown_effect
+  "fault 1 drop # why"                    => :unknown_effect
+  "fault 1 drop\rstall 1"                 => :unknown_effect
+  "fault 255 cut 255 delay 255 stall 255" => none
+  "fault 007 cut 0"                       => none
+  "write two words"                       => :bad_request
+  "write fifteen-bytes-x"                 => :bad_request
+  "write café"                            => :bad_request
+  "write a\x7f"                           => :bad_request
+  "write a\x0c"                           => :bad_request
+  "write #fourteen-byte"                  => none
+  "Write abc"                             => :unknown_keyword
+  "writeabc"                              => :unknown_keyword
+  "\x0c"                                  => :unknown_keyword
+  "may-abandon yes"                       => :bad_may_abandon
+  "summary \x1b[31m"                      => :bad_summary
+  "summary"                               => none
+  "scenario x\nwrite abc"                 => :name_taken
+  "scenario short-write\nwrite abc"       => :name_taken
+  "scenario Big\nwrite abc"               => :bad_name
+  "scenario\nwrite abc"                   => :bad_name
+  "scenario a b\nwrite abc"               => :bad_name
+  "scenario y"                            => :no_request
+}
+
+test "names, summaries and requests are accepted up to their limits" {
+  expect problem_with("scenario {"a".repeat(30)}\nwrite") is none
+  expect problem_with("scenario {"a".repeat(31)}\nwrite") == :bad_name
+  letter = each("a", "é", "語")
+  expect problem_with("summary  {letter.repeat(160)} ") is none
+  expect problem_with("summary {letter.repeat(161)}") == :bad_summary
+  expect mistake_in("scenario x\n" + "write\n".repeat(9)) is none
+  expect mistake_in("scenario x\n" + "write\n".repeat(10)) == (11, :tenth_request)
+}
+
+test "a summary keeps its spacing, but a tab becomes a space" {
+  expect parsed("scenario x\nwrite\nsummary\ta  b\t#c")[0].summary == "a  b #c"
+}
+
+test "a line that can't be repeated is blamed the second time" {
+  expect mistake_in("scenario x\nsummary\nsummary a") == (3, :second_summary)
+  expect mistake_in("scenario x\nmay-abandon\nmay-abandon") == (3, :second_may_abandon)
+  expect mistake_in("scenario x\nfault 1 cut 0\nfault 2 drop\nfault 01 drop") == (4, :entry_taken)
+}
+
+test "the first mistake that's met is the one that's blamed" {
+  expect mistake_in("write abc\nscenario Big") == (1, :outside_scenario)
+  expect mistake_in("\n# none\nscenario x\nfault 1 drop\nscenario Big") == (3, :no_request)
+  expect mistake_in("scenario x\nfault 0 drop\n") == (2, :bad_entry)
+}
