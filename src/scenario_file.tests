@@ -1,3 +1,5 @@
+import random
+
 fn parsed(text: Str) -> List<Scenario> {
   var taken = Set.of(["short-write"].map(name => copy name))
   parse(text, edit taken)
@@ -110,4 +112,122 @@ test "the first mistake that's met is the one that's blamed" {
   expect mistake_in("write abc\nscenario Big") == (1, :outside_scenario)
   expect mistake_in("\n# none\nscenario x\nfault 1 drop\nscenario Big") == (3, :no_request)
   expect mistake_in("scenario x\nfault 0 drop\n") == (2, :bad_entry)
+}
+
+// The tests below write a file from generated values, in any order and with any spacing.
+type Positive = u8 where it >= 1
+type Fate = drop | reorder | delay(Positive)
+type Letter = u8 where '!' <= it <= '~'
+data Effects { cut: u8?, stall: Positive?, fate: Fate?, seed: u8 }
+type Line = write(List<Letter>) | fault(Positive, Effects) | summary(List<Letter>) | may_abandon
+
+table Gap | text: Str {
+  space   | " "
+  tab     | "\t"
+  several | " \t "
+}
+
+fn text_of(letters: [Letter]) -> Text { letters.map(letter => "{Char(letter)}").join("") }
+
+fn Effects.words(self) -> List<Text> {
+  var parts = List<List<Text>>()
+  if @cut is some(bytes) { parts.push(["cut", "{bytes}"]) }
+  if @stall is some(ticks) { parts.push(["stall", "{ticks}"]) }
+  if @fate is some(fate) {
+    parts.push(match fate {
+      :drop => ["drop"]
+      :reorder => ["reorder"]
+      :delay(ticks) => ["delay", "{ticks}"]
+    })
+  }
+
+  var rng = random.new(@seed)
+  rng.shuffle(edit parts)
+  parts.join([])
+}
+
+fn Effects.fault(self) -> Fault {
+  delivery: Delivery = match @fate {
+    none => :prompt
+    some(:drop) => :dropped
+    some(:reorder) => :reordered
+    some(:delay(ticks)) => :delayed(ticks)
+  }
+
+  Fault { short: @cut.map(bytes => Size(bytes)), delivery, stall: @stall else 0 }
+}
+
+fn Line.words(self) -> List<Text> {
+  match self {
+    :write(letters) => ["write", text_of(letters)]
+    :fault(number, effects) => ["fault", "{number}"] + effects.words()
+    :summary(letters) => ["summary", text_of(letters)]
+    :may_abandon => ["may-abandon"]
+  }
+}
+
+// Goes by README.md's words, and shares nothing with the parser.
+fn Line.may_follow(self, earlier: [Line]) -> Bool {
+  match self {
+    :write(letters) => letters.size <= 14 and earlier.count(line => line is :write(_)) < 9
+    :fault(number, effects) => not effects.words().is_empty()
+      and not earlier.any(line => line is :fault(other, _) and other == number)
+    :summary(letters) => letters.size <= 160 and not earlier.any(line => line is :summary(_))
+    :may_abandon => not earlier.has(:may_abandon)
+  }
+}
+
+fn meaning_of(name: Str, lines: [Line]) -> Scenario {
+  var meant = Scenario { name, summary: "", payloads: [], script: List.filled(255, Fault {}) }
+  var highest = 0
+  for line in lines {
+    match line {
+      :write(letters) => meant.payloads.push(text_of(letters))
+      :fault(number, effects) => {
+        meant.script[number - 1] = effects.fault()
+        highest = max(highest, Int(number))
+      }
+      :summary(letters) => meant.summary = text_of(letters)
+      :may_abandon => meant.may_abandon = true
+    }
+  }
+
+  meant.script.truncate(highest)
+  meant
+}
+
+fn file_of(bodies: [List<Line>], gap: Gap) -> Text {
+  var text = ""
+  for number, body in bodies {
+    text.add("scenario{gap.text}s-{number}\n")
+    for line in body { text.add("{gap.text}{line.words().join(gap.text)}\n") }
+  }
+
+  text
+}
+
+test "any file that keeps the rules is read exactly as written" (
+  drawn: List<List<Line>>,
+  gap: Gap,
+) {
+  bodies = drawn.map(lines => {
+    var body = List<Line>()
+    for line in lines + [Line.write([])] {
+      if line.may_follow(body) { body.push(line) }
+    }
+
+    body
+  })
+
+  expect parsed(file_of(bodies, gap))
+    == List.filled_by(bodies.size, number => meaning_of("s-{number}", bodies[number]))
+}
+
+test "any other is refused, at the first line that breaks one" (body: List<Line>, gap: Gap) {
+  var blamed: Int? = if body.any(line => line is :write(_)) { none } else { 1 }
+  for index in reverse 0..body.size {
+    if not body[index].may_follow(body[..index]) { blamed = index + 2 }
+  }
+
+  expect mistake_in(file_of([body], gap)).map(found => found.0) == blamed
 }
