@@ -1,12 +1,13 @@
 // The state of the interface, and the keys that lead from one screen or run to another.
 import extra/term_ui as ui
 import ./bugs { Bug }
+import ./library { Scenario }
 import ./picker { Picker }
 import ./replay { Replay }
 import ./runner
 
 pub type App {
-  picker: Picker = Picker.new(),
+  picker: Picker,
   bug: Bug? = none,
   // The picker is shown while this is none.
   replay: Replay? = none,
@@ -14,7 +15,9 @@ pub type App {
   // The run on screen is by the client that's chosen.
   claim if @replay is some(current) { current.bug == @bug }
 
-pub fn App.new(bug: Bug?) -> App { App { bug } }
+pub fn App.new(from_files: [Scenario], bug: Bug?) -> App {
+  App { picker: Picker.new(from_files), bug }
+}
 
 // This runs again after every key or timer, so change the state only inside a handler.
 pub fn show(edit app: App) {

@@ -1,6 +1,6 @@
 // A Session runs the screens with no terminal.
 import extra/tui { Frame }
-import ./library { Scenario }
+import ./library
 import ./ring { Fault }
 
 const down = "\x1b[B"
@@ -11,7 +11,7 @@ const end = "\x1b[F"
 const page_up = "\x1b[5~"
 const escape = "\x1b"
 
-type User { app: App = App.new(none), session: ui.Session = ui.Session.new((80, 24)) }
+type User { app: App = App.new([], none), session: ui.Session = ui.Session.new((80, 24)) }
 
 fn User.frame(edit self) -> Frame {
   edit app = @app
@@ -218,8 +218,8 @@ test "a fault has the same entry number in the script and in the log" {
 test "a long run's ticks and entry numbers don't run into the words beside them" {
   script = List.filled(4, Fault { short: 1, stall: 255 }) + List.filled(96, Fault { short: 1 })
   scenario = Scenario { name: "long", summary: "", payloads: ["x".repeat(101)], script }
-  var user = User { app: App { bug: :waits_forever, replay: Replay.new(scenario, :waits_forever) } }
-  expect user.press("v").contains("t1120 #101 ring stores 1 of A101's 1 byte")
+  var user = User { app: App.new([scenario], :waits_forever) }
+  expect user.press("\rv").contains("t1120 #101 ring stores 1 of A101's 1 byte")
 }
 
 // Returns the text on the screen after this many beats of playing.

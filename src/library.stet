@@ -32,9 +32,9 @@ pub fn Scenario.requests(self) -> List<Request> {
   requests
 }
 
-// Returns the positions in `scenarios` of those whose names match, with the best first.
-pub fn search(typed: Str) -> List<Size> {
-  names = scenarios.map(scenario => copy scenario.name)
+// Returns the positions in `listed` of those whose names match, with the best first.
+pub fn search(listed: [Scenario], typed: Str) -> List<Size> {
+  names = listed.map(scenario => copy scenario.name)
   fuzzy.query(typed).best_match_indexes(names, names.size)
 }
 

@@ -1,7 +1,9 @@
 import ./bench
 import ./verdict
 
-fn names_for(typed: Str) -> List<Text> { search(typed).map(index => copy scenarios[index].name) }
+fn names_for(typed: Str) -> List<Text> {
+  search(scenarios, typed).map(index => copy scenarios[index].name)
+}
 
 fn steps_of(name: Str) -> List<bench.Step> {
   scenario = scenarios.first_where(each => each.name == name) else panic("there's no {name}")
@@ -16,7 +18,7 @@ test "a few letters find a scenario" {
 }
 
 test "a whole name finds its own scenario first" {
-  for index, scenario in scenarios { expect search(scenario.name).first() == index }
+  for index, scenario in scenarios { expect search(scenarios, scenario.name).first() == index }
 }
 
 test "the client passes every scenario, apart from those that are meant to make it give up" {

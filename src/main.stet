@@ -12,14 +12,16 @@ import ./app { App, show }
 import ./bugs { Bug }
 import ./check
 import ./library
+import ./loading
 
 // Picks a fault script by name, and steps through it on a simulated submission ring.
 data Options {
+  files: List<cli.File>,     // scenario files
   check: Bool,               // print a line for each scenario, without the screen
   client: Text = "correct",  // the client to run, which may be a planted bug
 }
 
-Options is cli.Cli { client as "--client NAME" }
+Options is cli.Cli { files as "FILE", client as "--client NAME" }
 
 // Returns none for the correct client.
 fn bug_named(name: Str) -> Bug? {
@@ -48,9 +50,16 @@ fn run_on_screen(edit app: App) -> ui.Ending {
 fn main() -> u8 {
   options = cli.read<Options>("ring-faults") catch e { return cli.report(e) }
   bug = bug_named(options.client) catch e { return cli.report(e) }
-  if options.check { return check.run(library.scenarios, bug) }
+  from_files = loading.load(options.files) catch refusal {
+    io.print_error(refusal.message)
+    return 2
+  }
 
-  var app = App.new(bug)
+  if options.check {
+    return check.run(if options.files.is_empty() { library.scenarios } else { from_files }, bug)
+  }
+
+  var app = App.new(from_files, bug)
   ending = run_on_screen(edit app) catch e {
     return io.report(1, "ring-faults: can't use the terminal: {e}")
   }

@@ -1,12 +1,14 @@
 // These tests run the real main on a fake terminal. Time is simulated, so waiting takes no time.
 import sockets { FakeSignals }
-import system { FakeEnv, FakeLog, FakeStdin, FakeStdout }
-import unix { FakeTerminal }
+import system { FakeDisk, FakeEnv, FakeLog, FakeStdin, FakeStdout }
+import unix { FakeStderr, FakeTerminal }
 import extra/tui
 
 with Env = FakeEnv.new(),
+  Fs, Disk, FileInfo, FileControl = FakeDisk.new(),
   Log = FakeLog.new(),
   Signals = FakeSignals.new(),
+  Stderr = FakeStderr {},
   Stdin = FakeStdin { input: [], stays_open: true },
   Stdout, Console = FakeStdout.new(),
   Terminal = FakeTerminal.new()
@@ -52,10 +54,11 @@ fn command(arguments: Str) -> Ran {
   Env.arguments = arguments.words().map(word => copy word)
   Terminal.attached = false
   Stdout.out.clear()
+  Stderr.bytes.clear()
   Log.lines.clear()
   exit_code = main()
   lines = Stdout.out.utf8_lossy().lines().map(line => copy line)
-  Ran { exit_code, lines, error: Log.lines.join("\n") }
+  Ran { exit_code, lines, error: Stderr.bytes.utf8_lossy() + Log.lines.join("\n") }
 }
 
 test "the check runs the library in the picker's order" {
@@ -99,4 +102,151 @@ test "any other client is refused, with the nine names" {
     "correct, restarts, skips-a-byte, ignores-count, retries-blindly, assumes-order, "
       + "gives-up-quietly, waits-forever, reports-again"
   )
+}
+
+const torn = """
+  # Seen in production
+  scenario torn-journal
+  summary A write is cut short, and nobody is told.
+  write journal-entry
+  write commit-mark
+  fault 1 cut 6 drop
+  fault 4 delay 5 stall 2
+
+  """
+
+const two = """
+  scenario disk-full
+  write abc
+  fault 3 cut 0
+  fault 1 cut 0
+  fault 2 cut 0
+  scenario typo
+  fault 12 drop
+  write abc
+  write
+  fault 9 cut 1
+
+  """
+
+test "the check runs a file, and not the library" {
+  Fs.write_file("torn.txt", each(torn, torn.replace("\n", "\r\n"), torn.trim_end()))
+  expect command("--check torn.txt") == Ran { lines: ["torn-journal: PASS", "1 checked, 0 bad"] }
+  expect command("--check torn.txt --client restarts") == Ran {
+    exit_code: 1,
+    lines: [
+      "torn-journal: FAIL: A2 is at 1000, not 1006; 1000 was written more than once",
+      "1 checked, 1 bad",
+    ],
+  }
+
+  expect command("--check --client waits-forever torn.txt").lines[0]
+    == "torn-journal: FAIL: 1006 was never written; A1 was silently lost (fault 4 never struck)"
+}
+
+test "the check runs several files in order, and heeds may-abandon" {
+  Fs.write_file("torn.txt", torn)
+  Fs.write_file("two.txt", two)
+  others: List<Text> = ["typo: PASS (fault 9 never struck)", "torn-journal: PASS"]
+  expect command("--check two.txt torn.txt") == Ran {
+    exit_code: 1,
+    lines: ["disk-full: ABANDONED, not allowed"] + others + ["3 checked, 1 bad"],
+  }
+
+  Fs.write_file("two.txt", two.replace("scenario typo", "may-abandon\nscenario typo"))
+  expect command("--check two.txt torn.txt")
+    == Ran { lines: ["disk-full: ABANDONED"] + others + ["3 checked, 0 bad"] }
+  quiet = command("--check two.txt torn.txt --client gives-up-quietly")
+  expect quiet.lines[0] == "disk-full: FAIL: 1000 was never written; A3 was silently lost"
+  expect quiet.exit_code == 1
+}
+
+// Returns the screen that these keys lead to, before the user quits.
+fn screen_after(arguments: Str, keys: Str, quit: Str = "q") -> Text {
+  run_as_written()
+  Env.arguments = arguments.words().map(word => copy word)
+  Stdin.after(1s, keys)
+  Stdin.after(2s, quit)
+  expect main() == 0
+  last_screen()
+}
+
+test "the picker lists the files' scenarios in order, ahead of the library's" {
+  Fs.write_file("torn.txt", torn)
+  Fs.write_file("two.txt", two)
+  screen = screen_after("torn.txt two.txt", "\t", quit: "\x1b")
+  expect screen.contains("Scenarios 20/20") and screen.contains("entry #4: delay 5, stall 2")
+  rows = screen.lines()[3..7].map(row => row.trim_prefix("│").words().first() else "")
+  expect rows == ["torn-journal", "disk-full", "typo", "clean-run"]
+}
+
+test "a file's scenario is searched and run like any other" {
+  Fs.write_file("torn.txt", torn)
+  screen = screen_after("torn.txt", "tornj\rv")
+  expect screen.contains("step 13/13") and screen.contains("PASS:")
+  expect screen.contains("t14      client reports A completed")
+}
+
+test "the screen starts a file's scenario with the named client, and Tab goes on from there" {
+  Fs.write_file("torn.txt", torn)
+  (keys, expected) = each(("\rv", "A2 is at 1007, not 1006"), ("\rv\t", "client: ignores-count"))
+  screen = screen_after("--client skips-a-byte torn.txt", keys)
+  expect screen.contains(expected) and screen.contains("FAIL:")
+}
+
+// Returns what's on standard error, having checked that nothing ran, with or without the screen.
+fn refusal_of(files: Str) -> Text {
+  ran = command("--check {files}")
+  expect ran.exit_code == 2 and ran.lines.is_empty()
+  expect command(files) == ran
+  ran.error
+}
+
+test "a mistake in any file is refused before anything runs" {
+  line = each(
+    "fault 0 drop",
+    "fault 256 drop",
+    "fault 1",
+    "fault 1 cut",
+    "fault 1 cut -1",
+    "fault 1 stall 0",
+    "fault 1 delay 99999999999999999999",
+    "fault 1 drop reorder",
+    "fault 1 cut 2 cut 3",
+    "fault 1 dorp",
+    "write two words",
+    "write fifteen-bytes-x",
+    "write café",
+    "Write abc",
+    "may-abandon yes",
+    "scenario x\nwrite abc",
+    "scenario torn-journal\nwrite abc",
+    "scenario short-write\nwrite abc",
+    "scenario Big\nwrite abc",
+    "scenario y",
+  )
+  Fs.write_file("torn.txt", torn)
+  Fs.write_file("bad.txt", "scenario x\nwrite abc\n{line}\n")
+  expect refusal_of("torn.txt bad.txt").starts_with("bad.txt:3: ")
+}
+
+test "the first file with a mistake is blamed, and no scenario runs on into the next file" {
+  Fs.write_file("torn.txt", torn)
+  Fs.write_file("more.txt", "write abc\n")
+  expect refusal_of("torn.txt more.txt missing.txt")
+    == "more.txt:1: put a scenario line before this one\n"
+  expect refusal_of("torn.txt torn.txt").starts_with("torn.txt:2: choose another name")
+}
+
+test "a file that can't be used at all gets a reason, with no line number" {
+  Fs.write_file("folder/torn.txt", torn)
+  Fs.write_file("comments.txt", "# one\n\n  # two\n")
+  Fs.write_file("latin.txt", concat([torn, "# caf", [0xe9]]))
+  Fs.write_file("full.txt", torn.pad_end(100_000, '#'))
+  Fs.write_file("large.txt", torn.pad_end(100_001, '#'))
+  expect refusal_of("missing.txt") == "missing.txt: no such file or folder\n"
+  expect refusal_of("folder") == "folder: it's a folder\n"
+  expect refusal_of("full.txt comments.txt") == "comments.txt: it has no scenario\n"
+  expect refusal_of("latin.txt") == "latin.txt: it isn't UTF-8\n"
+  expect refusal_of("large.txt") == "large.txt: it's over 100,000 bytes\n"
 }

@@ -8,9 +8,16 @@ import ./library { Scenario }
 import ./narration
 import ./ring { Fault }
 
-pub type Picker { typed: Text = "", selected: Size = 0 }
+pub type Picker {
+  // This is frozen because the app's state is copied at every key, and files can hold thousands.
+  scenarios: Frozen<List<Scenario>>,
+  typed: Text = "",
+  selected: Size = 0,
+}
 
-pub fn Picker.new() -> Picker { Picker {} }
+pub fn Picker.new(from_files: [Scenario]) -> Picker {
+  Picker { scenarios: Frozen.of(from_files + library.scenarios) }
+}
 
 const heading = Style { bold: true }
 const matched = Style { color: :yellow, bold: true, underline: true }
@@ -22,22 +29,23 @@ pub fn show(edit picker: Picker, bug: Bug?) -> Scenario? {
   if not picker.typed.is_empty() and ui.is_pressed(:escape, help: "clear") { picker.typed.clear() }
   if ui.is_pressed(:escape, help: "quit") { ui.quit() }
 
-  matches = library.search(picker.typed).map(index => copy library.scenarios[index])
+  listed = copy picker.scenarios
+  matches = library.search(listed.value, picker.typed)
   ui.row(() => {
-    ui.panel("Scenarios {matches.size}/{library.scenarios.size}", width: :fixed(32), () => {
+    ui.panel("Scenarios {matches.size}/{listed.size}", width: :fixed(32), () => {
       picker.selected = ui.list(
         "matches",
         matches.size,
         picker.selected,
         takes_focus: false,
         row => {
-          ui.styled_text(highlighted(matches[row].name, picker.typed), wraps: false)
+          ui.styled_text(highlighted(listed[matches[row]].name, picker.typed), wraps: false)
         },
       )
     })
 
     ui.panel("Script", width: :fill, padding: (1, 0), () => match matches.get(picker.selected) {
-      some(scenario) => details(scenario)
+      some(index) => details(listed[index])
       none => ui.text("No scenario's name has those letters.")
     })
   })
@@ -47,7 +55,7 @@ pub fn show(edit picker: Picker, bug: Bug?) -> Scenario? {
     none => "Client: correct, with no planted bug."
   })
 
-  if is_entered { matches.get(picker.selected) } else { none }
+  if is_entered { listed[try matches.get(picker.selected)] } else { none }
 }
 
 fn highlighted(name: Str, typed: Str) -> List<Run> {
