@@ -1,5 +1,6 @@
 // A Session runs the screens with no terminal.
 import extra/tui { Frame }
+import ./format { request_name }
 import ./library
 import ./ring { Fault }
 
@@ -242,4 +243,74 @@ test "p plays the run up to its verdict, and p or a step pauses it" {
   last = user.wait(20)
   expect last.contains("PASS") and last.contains("p play")
   expect user.press("p").contains("step 0/11") and user.wait(1).contains("step 1/11")
+}
+
+fn user_of(scenario: Scenario, bug: Bug? = none) -> User { User { app: App.new([scenario], bug) } }
+
+const nine_writes: List<Text> = List.filled(9, "abcdefghijklmn")
+
+const crowd = Scenario {
+  name: "crowd",
+  summary: "",
+  payloads: nine_writes,
+  script: List.filled(36, Fault { delivery: :reordered }),
+}
+
+// The number in "and 24 more", or 0 if nothing was left out.
+fn counted(screen: Str) -> Int {
+  (before, some(_)) = screen.cut_text(" more ") else return 0
+  before.cut_last(' ').1?.to_int() else panic("there's no count in {screen}")
+}
+
+fn shows_requests(screen: Str, payloads: [Text]) -> Bool {
+  every number, payload in payloads { screen.contains(" {request_name(number)}={payload} ") }
+}
+
+test "the picker shows every request, and counts the faults that don't fit" {
+  var user = user_of(crowd)
+  screen = user.press("")
+  expect shows_requests(screen, nine_writes) and not screen.contains("…")
+  expect screen.count("entry #") == 7 and screen.contains("entry #7: reorder")
+  expect screen.contains("and 29 more")
+
+  user.session.resize((80, 52))
+  taller = user.press("")
+  expect taller.count("entry #") == 36 and counted(taller) == 0
+}
+
+test "that holds with the longest name, summary, requests and faults" {
+  summary =
+    each("x", "a " + "b".repeat(43) + " ", "c".repeat(22) + " ", "語", "😀".repeat(11) + "a ")
+  fault_count = each(1, 2, 3, 4, 8, 255)
+  scenario = Scenario {
+    name: "n".repeat(each(1, 30)),
+    summary: summary.repeat(160).char_list()[..160].map(char => "{char}").join(""),
+    payloads: List.filled(9, each("abcdefghijklmn", "a-b-c-d-e-f-g-", "")),
+    script: List.filled(fault_count, Fault { short: 255, delivery: :delayed(255), stall: 255 }),
+  }
+
+  var user = user_of(scenario)
+  screen = user.press("")
+  expect shows_requests(screen, scenario.payloads) and user.selection() == scenario.name
+  expect screen.count("entry #") + counted(screen) == fault_count
+
+  // A fault that's listed has all three of its numbers, though they take two rows.
+  expect screen.replace("and 255 more", "").count("255") == 3 * screen.count("entry #")
+}
+
+test "no scenario in the library has a fault left out" {
+  index = each(0..library.scenarios.size)
+  scenario = library.scenarios[index]
+  var user = User {}
+  screen = user.press(down.repeat(index))
+  expect screen.count("entry #") == scenario.script.count(fault => fault != Fault {})
+  expect shows_requests(screen, scenario.payloads) and not screen.contains("…")
+}
+
+type Letter = u8 where '!' <= it <= '~'
+
+test "no request is split between two rows, whatever its characters" (drawn: [[Letter; 14]; 9]) {
+  payloads = drawn.map(letters => letters.map(letter => "{Char(letter)}").join(""))
+  var user = user_of(Scenario { ..crowd, payloads })
+  expect shows_requests(user.press(""), payloads)
 }

@@ -3,6 +3,7 @@ import extra/fuzzy
 import extra/term_ui as ui
 import extra/tui { Run, Style }
 import ./bugs { Bug }
+import ./fitting
 import ./format { request_name }
 import ./library { Scenario }
 import ./narration
@@ -31,8 +32,11 @@ pub fn show(edit picker: Picker, bug: Bug?) -> Scenario? {
 
   listed = copy picker.scenarios
   matches = library.search(listed.value, picker.typed)
+
+  // The borders and the scroll bar take three columns.
+  width = max(32, (listed.map(scenario => scenario.name.size).max() else 0) + 3)
   ui.row(() => {
-    ui.panel("Scenarios {matches.size}/{listed.size}", width: :fixed(32), () => {
+    ui.panel("Scenarios {matches.size}/{listed.size}", width: :fixed(width), () => {
       picker.selected = ui.list(
         "matches",
         matches.size,
@@ -45,7 +49,7 @@ pub fn show(edit picker: Picker, bug: Bug?) -> Scenario? {
     })
 
     ui.panel("Script", width: :fill, padding: (1, 0), () => match matches.get(picker.selected) {
-      some(index) => details(listed[index])
+      some(index) => ui.with_size((columns, rows) => details(listed[index], columns, rows))
       none => ui.text("No scenario's name has those letters.")
     })
   })
@@ -69,20 +73,33 @@ fn highlighted(name: Str, typed: Str) -> List<Run> {
   runs
 }
 
-fn details(scenario: Scenario) {
-  ui.text(scenario.summary)
-  ui.label("")
-  ui.label("Faults", style: heading)
-  if scenario.script.is_empty() { ui.label("none") }
+// The requests get their room first, then the summary, and the faults get what's left.
+fn details(scenario: Scenario, columns: Size, rows: Size) {
+  var faults = List<Text>(), named = List<Text>()
   for number, fault in scenario.script {
     if fault != Fault {} {
-      ui.label("entry #{number + 1}: {narration.describe_fault(fault)}")
+      faults.push("entry #{number + 1}: {narration.describe_fault(fault)}")
     }
   }
 
+  for number, payload in scenario.payloads { named.push("{request_name(number)}={payload}") }
+  requests = named.join("  ")
+
+  // Each of the two headings has a blank row above it, and the faults need at least one row.
+  room = rows - 4 - fitting.height(requests, columns)
+  summary_rows = min(fitting.height(scenario.summary, columns), max(room - 1, 1))
+
+  ui.column(height: :fixed(summary_rows), () => ui.text(scenario.summary))
+  ui.label("")
+  ui.label("Faults", style: heading)
+  ui.text(
+    if faults.is_empty() {
+      "none"
+    } else {
+      fitting.abridged(faults, "\n", columns, room - summary_rows)
+    }
+  )
   ui.label("")
   ui.label("Requests", style: heading)
-  var requests = List<Text>()
-  for number, payload in scenario.payloads { requests.push("{request_name(number)}={payload}") }
-  ui.text(requests.join("  "))
+  ui.text(requests)
 }
