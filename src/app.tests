@@ -2,7 +2,9 @@
 import extra/tui { Frame }
 import ./format { request_name }
 import ./library
+import ./narration
 import ./ring { Fault }
+import ./verdict { Rule }
 
 const down = "\x1b[B"
 const left = "\x1b[D"
@@ -313,4 +315,59 @@ test "no request is split between two rows, whatever its characters" (drawn: [[L
   payloads = drawn.map(letters => letters.map(letter => "{Char(letter)}").join(""))
   var user = user_of(Scenario { ..crowd, payloads })
   expect shows_requests(user.press(""), payloads)
+}
+
+// The headline, and the line of each rule with all of its words.
+fn shows_whole_verdict(screen: Str, replay: Replay) -> Bool {
+  lines = Rule.all.map(rule => match replay.verdict.breach_of(rule) {
+    some(breach) => "✗ {rule.words}: {narration.describe_breach(breach)}"
+    none => "✓ {rule.words}"
+  })
+
+  screen.contains(narration.describe_verdict(replay.verdict))
+    and lines.all(line => screen.contains(line))
+}
+
+test "completions that were never reaped are counted, and don't crowd out the verdict" {
+  var user = user_of(crowd)
+  screen = user.press("\rv")
+  expect screen.contains("step 81/81") and screen.count("✓") == 4 and not screen.contains("…")
+  expect screen.contains("ABANDONED: no rule was broken, but the client gave up on 9 requests.")
+  expect screen.contains("client abandons I1") and screen.count("abcdefghijklmn  abandoned") == 9
+  expect screen.count("1=14") == 16 and counted(screen) == 20
+
+  user.session.resize((80, 30))
+  expect user.press("").count("1=14") == 36
+}
+
+// A few faults, repeated to the greatest length that a file allows.
+test "any accepted scenario shows its whole verdict" (
+  faults: [Fault; 3],
+  sizes: [u8; 9],
+  count: u8,
+  bug: Bug?,
+) {
+  set_time_limit(120s)
+  payloads = sizes[..9 - count % 9].map(size => "x".repeat(14 - size % 15))
+  script = List.filled_by(255, number => faults[number % 3])
+  scenario = Scenario { ..crowd, payloads, script }
+  var user = user_of(scenario, bug)
+  expect shows_whole_verdict(user.press("\rv"), Replay.new(scenario, bug))
+}
+
+test "every client's verdict is whole after the most completions have piled up" {
+  held = Fault { short: 1, delivery: :reordered }
+  pattern: List<Fault> =
+    each([held], [held, held, held, Fault { short: 1 }], [Fault { short: 1 }, held])
+  scenario = Scenario {
+    ..crowd,
+    script: List.filled_by(255, number => pattern[number % pattern.size]),
+  }
+
+  var user = user_of(scenario)
+  _ = user.press("\rv")
+  for _ in 0..=Bug.all.size {
+    screen = user.press("\t")
+    expect shows_whole_verdict(screen, Replay.new(scenario, user.app.bug))
+  }
 }

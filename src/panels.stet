@@ -1,6 +1,7 @@
 // Pictures of storage and of the ring, as they are at the step that's shown.
 import extra/term_ui as ui
 import extra/tui { Run, Style }
+import ./fitting
 import ./format { Request, request_name }
 import ./replay { Replay }
 import ./ring { Ring, slot_count }
@@ -10,10 +11,13 @@ import ./verdict
 const faint = Style { dim: true }
 const warning = Style { color: :yellow }
 
-pub fn show(replay: Replay) {
+// The width of the Ring panel, inside its borders and padding.
+const ring_columns = 23
+
+pub fn show(replay: Replay, max_rows: Int) {
   ui.row(() => {
     storage_panel(replay)
-    ring_panel(replay.ring(), replay.tick())
+    ring_panel(replay.ring(), replay.tick(), max_rows)
   })
 }
 
@@ -57,9 +61,9 @@ fn stored_cells(request: Request, storage: Storage) -> List<Run> {
   })
 }
 
-fn ring_panel(ring: Ring, now: Int) {
+fn ring_panel(ring: Ring, now: Int, max_rows: Int) {
   title = if ring.is_stalled(now) { "Ring: stalled to t{ring.resumes_at}" } else { "Ring" }
-  ui.panel(title, width: :fixed(27), padding: (1, 0), () => {
+  ui.panel(title, width: :fixed(ring_columns + 4), padding: (1, 0), () => {
     for slot in 0..slot_count {
       marker = if slot == ring.head % slot_count { "▸" } else { " " }
       match ring.entry_in(slot) {
@@ -72,6 +76,8 @@ fn ring_panel(ring: Ring, now: Int) {
 
     ui.label("Completions not reaped:", style: faint)
     waiting = ring.undelivered().map(completion => "{completion.tag}={completion.count}")
-    ui.text(if waiting.is_empty() { "none" } else { waiting.join(" ") }, style: warning)
+    rows = max_rows - slot_count - 3  // The heading and the borders take three.
+    listed = fitting.abridged(waiting, " ", ring_columns, rows)
+    ui.text(if waiting.is_empty() { "none" } else { listed }, style: warning)
   })
 }

@@ -10,13 +10,18 @@ import ./verdict { Outcome, Rule, Verdict }
 
 const play_period = 500ms
 
+// One line of the log, and the verdict's headline and rules, each between two borders.
+const rows_below_panels = (1 + 2) + (1 + Rule.all.size + 2)
+
 pub fn show(edit replay: Replay) {
   handle_keys(edit replay)
   if replay.is_playing and ui.every("play", play_period) { replay.play_one_step() }
   title_line(replay)
-  panels.show(replay)
-  log(replay)
-  if replay.is_at_end() { verdict_panel(replay.verdict) }
+  ui.with_size((_, rows) => {
+    panels.show(replay, max_rows: rows - rows_below_panels)
+    log(replay)
+    if replay.is_at_end() { verdict_panel(replay.verdict) }
+  })
 }
 
 fn handle_keys(edit replay: Replay) {
