@@ -250,3 +250,10 @@ test "a file that can't be used at all gets a reason, with no line number" {
   expect refusal_of("latin.txt") == "latin.txt: it isn't UTF-8\n"
   expect refusal_of("large.txt") == "large.txt: it's over 100,000 bytes\n"
 }
+
+test "the longest script that a file allows is run to its end" {
+  faults = List.filled_by(255, index => "fault {index + 1} cut 1 stall 7\n").join("")
+  Fs.write_file("slow.txt", "scenario slow\n" + "write abcdefghijklmn\n".repeat(9) + faults)
+  expect screen_after("slow.txt", "\rv").contains("step 1005/1005")
+  expect command("--check slow.txt") == Ran { lines: ["slow: PASS", "1 checked, 0 bad"] }
+}

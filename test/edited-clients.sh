@@ -36,11 +36,15 @@ rm src/main.tests
 fail() { echo "$mistake: $1" >&2; exit 1; }
 
 # Takes the mistake's name, and a sed command that makes it.
-run_with() {
+build_with() {
   mistake=$1
   sed "$2" "$project/src/client.stet" > src/client.stet
   if cmp -s "$project/src/client.stet" src/client.stet; then fail "the edit no longer applies"; fi
   stet build src/main.stet --dev -o runs > build.log 2>&1 || fail "$(cat build.log)"
+}
+
+run_with() {
+  build_with "$1" "$2"
   timeout 60 ./runs > runs.txt || fail "not every run ended in a verdict"
 }
 
@@ -71,3 +75,12 @@ run_with "it reports again" \
   's/else return :ignored/else return :report(Report { tag, ending: :completed })/'
 expect_line \
   "stall-until-abandoned, edited: client reports A completed; failed; A was reported more than once"
+
+# This breaks no rule, so only the real program's check can catch it.
+cp "$project/src/main.stet" src/main.stet
+build_with "it gives up on any short write" 's/if count > flight.size()/if count != flight.size()/'
+code=0
+timeout 60 ./runs --check > runs.txt || code=$?
+[ "$code" = 1 ] || fail "the check exited with $code"
+expect_line "short-write: ABANDONED, not allowed"
+[ "$(tail -n 1 runs.txt)" = "17 checked, 12 bad" ] || fail "it ended in $(tail -n 1 runs.txt)"
