@@ -1,14 +1,21 @@
 // The check without the screen. It prints a line for each run, and says whether any was bad.
-import ./bench { ring_after }
+import ./bench { events_of, ring_after }
 import ./bugs { Bug }
 import ./library { Scenario }
 import ./narration
 import ./replay { Replay }
 import ./ring { Fault }
+import ./rules
 import ./verdict { Rule }
 
 // Returns the exit code. Each run is a Replay, as on the screen, so the two can't disagree.
 pub fn run(scenarios: [Scenario], bug: Bug?) -> u8 {
+  claim result <= 1
+  claim (result == 0) == every scenario in scenarios { did_no_harm(Replay.new(scenario, bug)) }
+
+  // Giving up is the only thing that can be held against the correct client.
+  claim if bug is none and scenarios.all(scenario => scenario.may_abandon) { result == 0 }
+
   var bad_count = 0
   for scenario in scenarios {
     finished = Replay.new(scenario, bug)
@@ -20,7 +27,17 @@ pub fn run(scenarios: [Scenario], bug: Bug?) -> u8 {
   if bad_count == 0 { 0 } else { 1 }
 }
 
+// This goes by what happened in the run, and not by its verdict.
+spec fn did_no_harm(finished: Replay) -> Bool {
+  events = events_of(finished.steps)
+  rules.keeps_all(finished.requests, events, ring_after(finished.steps).storage)
+    and (finished.scenario.may_abandon
+      or every number in 0..finished.requests.size { not rules.was_abandoned(events, number) })
+}
+
 fn is_bad(finished: Replay) -> Bool {
+  claim result == not did_no_harm(finished)
+
   match finished.verdict.outcome() {
     :passed => false
     :abandoned => not finished.scenario.may_abandon
@@ -45,6 +62,12 @@ fn describe(finished: Replay) -> Text {
 
 // Returns the first entry with a fault that was never served. The ring serves entries in order.
 fn first_unstruck(script: [Fault], served_count: Size) -> Size? {
+  claim if result is some(number) {
+    served_count <= number < script.size and script[number] != Fault {}
+  }
+
+  claim every number in served_count..(result else script.size) { script[number] == Fault {} }
+
   for number in served_count..script.size {
     if script[number] != Fault {} { return number }
   }

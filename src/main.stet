@@ -48,6 +48,10 @@ fn run_on_screen(edit app: App) -> ui.Ending {
 }
 
 fn main() -> u8 {
+  // Nothing runs until every file has been accepted.
+  claim before check.run(_, _) { loading.load returned _ }
+  claim before run_on_screen(_) { loading.load returned _ }
+
   options = cli.read<Options>("ring-faults") catch e { return cli.report(e) }
   bug = bug_named(options.client) catch e { return cli.report(e) }
   from_files = loading.load(options.files) catch refusal {
