@@ -33,11 +33,60 @@ const blanks = ascii_set(" \t")
 // A scenario whose lines are still being read.
 type Draft { line_number: Int, scenario: Scenario, has_summary: Bool = false }
 
+// The screens have room for no more than this.
+spec fn is_within_limits(scenario: Scenario) -> Bool {
+  1 <= scenario.name.size <= 30
+    and scenario.payloads.size <= 9
+    and scenario.script.size <= 255
+    and every payload in scenario.payloads { payload.size <= 14 }
+}
+
 // Returns the file's scenarios in order, and adds their names to those that are taken. It fails at
 // the first mistake that it meets.
 pub fn parse(text: Str, edit taken: Set<Text>) -> List<Scenario> {
+  claim if succeeds {
+    every scenario in result {
+      is_within_limits(scenario) and not scenario.payloads.is_empty()
+    }
+  }
+
+  // Each name is new, and is taken from now on.
+  claim if succeeds {
+    every scenario in result {
+      not (old taken).has(scenario.name) and taken.has(scenario.name)
+    }
+  }
+
+  claim if succeeds {
+    every i, one in result {
+      every j in 0..i { result[j].name != one.name }
+    }
+  }
+
+  claim taken.has_all(old taken)
+
   var scenarios = List<Scenario>(), draft: Draft? = none
   for index, line in text.lines() {
+    invariant taken.has_all(old taken)
+    invariant every done in scenarios {
+      is_within_limits(done)
+        and not done.payloads.is_empty()
+        and not (old taken).has(done.name)
+        and taken.has(done.name)
+    }
+
+    invariant every i, one in scenarios {
+      every j in 0..i { scenarios[j].name != one.name }
+    }
+
+    invariant if draft is some(current) {
+      name = current.scenario.name
+      is_within_limits(current.scenario)
+        and not (old taken).has(name)
+        and taken.has(name)
+        and every done in scenarios { done.name != name }
+    }
+
     line_number = index + 1
     (keyword, rest) = split_first_word(line)
     if keyword.is_empty() or keyword.starts_with("#") { continue }
@@ -82,6 +131,9 @@ fn Draft.finish(take self) -> Scenario {
 }
 
 fn Draft.add(edit self, keyword: Str, rest: Str) {
+  claim @scenario.name == old @scenario.name
+  claim if succeeds and is_within_limits(old @scenario) { is_within_limits(@scenario) }
+
   match keyword {
     "write" => add_request(edit @scenario.payloads, rest)
     "fault" => add_fault(edit @scenario.script, rest)
@@ -115,6 +167,16 @@ fn parse_summary(text: Str) -> Text {
 }
 
 fn add_fault(edit script: List<Fault>, text: Str) {
+  // The line changes the entry that it names and no other, and never replaces a fault.
+  claim if succeeds {
+    split_first_word(text).0.parse_digits(10) is some(number)
+      and script.size == max((old script).size, number)
+      and every index, fault in script {
+        before = (old script).get(index) else Fault {}
+        if index == number - 1 { before == Fault {} and fault != Fault {} } else { fault == before }
+      }
+  }
+
   (digits, effects) = split_first_word(text)
   number = parse_number(digits, 1) else fail Problem.bad_entry
   index = Int(number) - 1
