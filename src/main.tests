@@ -257,3 +257,20 @@ test "the longest script that a file allows is run to its end" {
   expect screen_after("slow.txt", "\rv").contains("step 1005/1005")
   expect command("--check slow.txt") == Ran { lines: ["slow: PASS", "1 checked, 0 bad"] }
 }
+
+test "the check's line says what the screen's verdict does" {
+  client = each(["correct"] + Bug.all.map(bug => bug.title))
+  index = each(0..library.scenarios.size)
+  screen = screen_after("--client {client}", "\x1b[B".repeat(index) + "\rv")
+  outcome = ["PASS", "ABANDONED", "FAIL"].filter(word => screen.contains("{word}: ")).join("")
+  breaches = screen.lines().filter(row => row.contains("✗")).map(row => {
+    words = row.cut(':').1 else panic("{row} has no breach")
+    words.trim_suffix("│").trim()
+  })
+
+  verdict = if breaches.is_empty() { outcome } else { "{outcome}: {breaches.join("; ")}" }
+  line = command("--check --client {client}").lines[index]
+    .cut_text(" (fault").0
+    .trim_suffix(", not allowed")
+  expect line == "{library.scenarios[index].name}: {verdict}"
+}
