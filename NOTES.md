@@ -31,6 +31,6 @@ Rules 1, 2 and 4 are about the correct client. A planted bug is there to break t
 - `may-abandon` matters only to the check. The screen says ABANDONED either way.
 - The command line is checked first, and then each file in turn, from its top. A scenario with no request is met at the next `scenario` line, or at the end of its file.
 - A file may begin with a byte-order mark, a comment may be indented, and a number may have leading zeros. A # later in a line is an ordinary character.
-- A summary may be empty, and needn't be ASCII. Its limit counts Unicode characters, without the blanks at either end. A tab inside it becomes a space.
+- A summary may be empty, and needn't be ASCII. Its limit counts Unicode characters, without the blanks at either end. Printable means a letter, mark, number, punctuation, symbol or plain space. A tab inside it becomes a space.
 - If the picker has no room for all of a summary, as with wide characters, it's cut short there.
-- Completions that don't fit in the Ring panel are counted, as the picker's faults are.
+- The Ring panel leaves room for the verdict, and counts the completions that don't fit, as the picker does its faults.

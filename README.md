@@ -3,7 +3,7 @@
 A full-screen terminal program that runs a storage client against a simulated submission ring. You pick a fault script by typing part of its name, and step through every submission and completion. At the end, a verdict compares the bytes that reached storage with what was asked.
 
     stet build
-    tmp/main
+    tmp/main [--check] [--client NAME] [FILE...]
 
 Try typing `swts`, which finds short-write-then-stall, and press Enter. Space steps through it, and `v` skips to the verdict, which is PASS. Then press Tab to plant a bug in the client, and the verdict turns to FAIL: "A2 is at 1000, not 1005". It's laid out for a terminal of 80 by 24 or more.
 
@@ -12,6 +12,44 @@ Try typing `swts`, which finds short-write-then-stall, and press Enter. Space st
 | Picker | Letters search, Up and Down select, and Enter runs. Esc clears the search, or quits if it's empty |
 | Run | Space or Right steps, Left steps back, and `p` plays or pauses. `v` or End goes to the verdict, and Home to the start. Page Up and Page Down scroll the log. Esc returns to the picker, and `q` quits |
 | Both | Tab changes between the correct client and eight with a planted bug. Ctrl-C quits |
+
+`--client NAME` chooses the screen's first client, or the check's. It's `correct`, the default, or a planted bug: restarts, skips-a-byte, ignores-count, retries-blindly, assumes-order, gives-up-quietly, waits-forever or reports-again.
+
+## Scenario files
+Name any number of files, and the picker lists their scenarios in order, ahead of the library's.
+
+    # Seen in production
+    scenario torn-journal
+    summary A write is cut short, and nobody is told.
+    write journal-entry
+    write commit-mark
+    fault 1 cut 6 drop
+    fault 4 delay 5 stall 2
+
+Spaces or tabs separate words. Lines may be indented, and may end in CRLF. Blank lines, and those beginning with #, are skipped.
+
+| Line | Meaning |
+|-|-|
+| `scenario NAME` | Begins a scenario, whose other lines follow in any order. NAME is 1 to 30 lowercase letters, digits or hyphens. No other scenario may have it, in any file or the library |
+| `write TEXT` | Adds the next request: up to 14 printable ASCII characters, with no space. `write` alone is an empty request. A scenario has one to nine |
+| `fault N` | Gives entry N one or more effects, in any order: `cut BYTES`, `stall TICKS`, and at most one of `drop`, `reorder` and `delay TICKS`. A line can't repeat an effect, nor a scenario an N. Numbers are plain digits, from 1 to 255, but BYTES may be 0 |
+| `summary TEXT` | Up to 160 printable characters, at most once |
+| `may-abandon` | Tells the check that giving up is acceptable here, at most once. In the library, just the three until-abandoned scenarios have it |
+
+The script lists every entry up to the highest N, and those with no fault go well. Faults that don't fit in the picker are counted, as in "and 24 more".
+
+Anything else is refused before anything runs, with exit code 2. Standard error gets `FILE:LINE: ` and what to fix, for the first mistake met. A file that's unreadable, over 100,000 bytes, not UTF-8 or without a scenario gets `FILE: ` and the reason.
+
+## The check
+`--check` needs no terminal. It runs the files' scenarios, or the library's if no file is given, and prints a line for each:
+
+    $ tmp/main --check --client restarts torn.txt
+    torn-journal: FAIL: A2 is at 1000, not 1006; 1000 was written more than once
+    1 checked, 1 bad
+
+After the name comes `PASS`, `ABANDONED`, `ABANDONED, not allowed` if the scenario has no may-abandon, or `FAIL: ` and the verdict's breaches. A run is bad if it's FAIL, or ABANDONED and not allowed. The exit code is 0 if none is bad, and otherwise 1.
+
+If an entry with a fault was never served, the line ends in ` (fault N never struck)`, for the lowest such N. That's only a warning.
 
 ## The ring and the client
 The ring has four slots, and serves one entry a tick, in order. An entry is a *write*, or a *query* that asks for a write's completion again. A script's nth fault goes to the nth entry. It can cut a write short, drop, delay or reorder the completion, and stall the ring afterward.
@@ -26,7 +64,7 @@ The verdict is PASS, FAIL with one breach of each broken rule, or ABANDONED if n
 
 "Every submission is accounted for" also requires exactly one report for each request, even an empty one, and none for anything else. Its line names the first of these that applies: a submission that was silently lost, the earliest report too many, the first request with no report, and a client that never finished.
 
-Your own scripts and client go in the source. To add a scenario, list it in src/library.stet. At 80 by 24 there's room for nine requests of up to 14 bytes. The client is in src/client.stet, and the ring's format in src/format.stet.
+Your own client goes in src/client.stet, and the ring's format is in src/format.stet. To add a scenario to the library, list it in src/library.stet. At 80 by 24 there's room for nine requests of up to 14 bytes.
 
 ## What's proved
 The four rules are written out in src/rules.stet, and the proofs cover every script and any list of payloads. They cover the client as it is here, with or without a planted bug. If you change it, run `stet prove`, because `stet build` doesn't check them.
@@ -49,6 +87,10 @@ The four rules are written out in src/rules.stet, and the proofs cover every scr
 - A run that was cut off is a FAIL.
 - After a PASS, storage has each requested byte written exactly once, and no others. After a PASS or an ABANDONED, each request was reported exactly once, nothing else was reported, and no request was reported completed before the ring had stored all of its bytes.
 
+**The check** returns exit code 0 just when every scenario that it's given keeps all four rules with the chosen client, and has no request abandoned without may-abandon. Otherwise it returns 1. What it prints, and that it's given the right scenarios and client, are only tested.
+
+**Files:** neither the check nor the screen starts until loading has succeeded. A scenario that's read from a file has one to nine requests of at most 14 bytes, a script of at most 255 entries, and a name that wasn't already taken. A `fault` line changes only the entry that it names, and never replaces an earlier fault. The rest of reading a file is only tested.
+
 The proofs stop at the run and the verdict as data, before they're drawn. They're about the bench's lockstep, in which the client and the ring take turns. They don't rule out a panic, or running out of memory.
 
 ## What's checked at run time
@@ -61,5 +103,8 @@ A post into a full ring, serving an empty or stalled one, and any overflow or ba
 - Just when a faulty client is cut off, and that waits-forever isn't while its answer is still to come.
 - That an edited client which goes silent, or posts or reports forever, gets its verdict within two seconds on the library's scenarios. test/edited-clients.sh makes those edits in a copy of the client.
 - Which breach the verdict names when a rule is broken.
+- That a file is read exactly as written, or refused at its first mistake. Generated files are compared with a plain model of the format.
+- The check's lines and warnings, and that they say what the screen does. test/edited-clients.sh also checks a client that gives up on every short write.
+- That every request and the whole verdict fit at 80 by 24, and that a run of 255 faults opens within two seconds.
 - That no run panics.
 - The search, the planted bugs and the screens, including the verdict's words.
