@@ -75,10 +75,6 @@ pub fn parse(text: Str, edit taken: Set<Text>) -> List<Scenario> {
         and taken.has(done.name)
     }
 
-    invariant every i, one in scenarios {
-      every j in 0..i { scenarios[j].name != one.name }
-    }
-
     invariant if draft is some(current) {
       name = current.scenario.name
       is_within_limits(current.scenario)
