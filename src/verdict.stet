@@ -27,6 +27,13 @@ pub type Breach =
   | never_reported(request: Size)
   | never_finished
 
+fn Breach.bad_offset(self) -> Int {
+  match self {
+    :duplicate(offset) | :gap(offset) | :wrong_byte(offset) | :stray_byte(offset) => offset
+    else => panic("only a breach that's about one byte is asked for its offset")
+  }
+}
+
 pub type Outcome = passed | abandoned | failed
 
 // Only the first breach of each rule is kept, since the later ones usually follow from it.
@@ -157,6 +164,8 @@ fn bytes_stored(event: Event, request: Size) -> Int {
   }
 }
 
+// Names the bad byte with the lowest offset, in a request or in a gap between two. A stray byte
+// that's below or above them all comes after those.
 fn storage_breach(requests: [Request], abandoned: [Bool], storage: Storage) -> Breach? {
   require abandoned.size == requests.size
   claim (result is none)
@@ -168,17 +177,25 @@ fn storage_breach(requests: [Request], abandoned: [Bool], storage: Storage) -> B
       }
     })
 
+  var bad_bytes = List<Breach>()
   for number, request in requests {
-    if request_breach(request, storage, abandoned[number]) is some(breach) { return breach }
-  }
-
-  for offset, _ in storage.writes {
-    if not requests.any(request => 0 <= offset - request.offset < request.bytes.size) {
-      return :stray_byte(offset)
+    if request_breach(request, storage, abandoned[number]) is some(breach) {
+      bad_bytes.push(breach)
     }
   }
 
-  none
+  var first_outlier: Breach? = none
+  for offset, _ in storage.writes {
+    if requests.any(request => 0 <= offset - request.offset < request.bytes.size) { continue }
+    if requests.any(below => below.offset < offset)
+        and requests.any(above => offset < above.offset) {
+      bad_bytes.push(:stray_byte(offset))
+    } else if first_outlier is none {
+      first_outlier = :stray_byte(offset)
+    }
+  }
+
+  bad_bytes.min_by(breach => breach.bad_offset()) else first_outlier
 }
 
 fn request_breach(request: Request, storage: Storage, may_stop_short: Bool) -> Breach? {

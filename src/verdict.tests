@@ -59,6 +59,31 @@ test "bytes that are missing, wrong or outside every request fail" {
   expect half_done().write(1, 12, "cde", 3).end(1).breaches() == [:stray_byte(14)]
 }
 
+// Returns the byte that's named, if "ab" was asked for at 30, 10 and 20, and these were stored.
+fn bad_byte_after(writes: [(Size, Str)]) -> Breach? {
+  var storage = Storage.new()
+  for (offset, text) in writes { storage.store(offset, text) }
+  judge([30, 10, 20].map(offset => Request { offset, bytes: "ab".bytes }), [], storage).bytes
+}
+
+test "the lowest bad byte is named, whatever the order of the requests" {
+  expect bad_byte_after([(30, "ab"), (10, "ab"), (20, "ab")]) is none
+  expect bad_byte_after([]) == :gap(10)
+  expect bad_byte_after([(30, "a"), (10, "ab"), (20, "ax")]) == :wrong_byte(21)
+  expect bad_byte_after([(30, "xb"), (10, "ab"), (11, "b"), (20, "a")]) == :duplicate(11)
+}
+
+test "a stray byte in a gap is named if it's the lowest" {
+  expect bad_byte_after([(20, "abc"), (10, "abc")]) == :stray_byte(12)
+  expect bad_byte_after([(20, "abc"), (10, "a")]) == :gap(11)
+  expect bad_byte_after([(30, "abc"), (20, "abc"), (10, "ab")]) == :stray_byte(22)
+}
+
+test "a stray byte beyond all the requests is named only if no other is bad" {
+  expect bad_byte_after([(0, "ab"), (10, "ab"), (20, "ab")]) == :gap(30)
+  expect bad_byte_after([(30, "abc"), (0, "ab"), (10, "ab"), (20, "ab")]) == :stray_byte(32)
+}
+
 test "an abandoned request may stop short, but may not have a hole or a duplicate" {
   given_up = Ending.abandoned(:no_answer)
   expect half_done().end(each(0, 1), given_up).verdict().outcome() == :abandoned
