@@ -1,6 +1,7 @@
 // A Session runs the screens with no terminal.
 import extra/tui { Frame }
 import ./format { request_name }
+import ./layout { Layout }
 import ./library
 import ./narration
 import ./ring { Fault }
@@ -220,7 +221,13 @@ test "a fault has the same entry number in the script and in the log" {
 
 test "a long run's ticks and entry numbers don't run into the words beside them" {
   script = List.filled(4, Fault { short: 1, stall: 255 }) + List.filled(96, Fault { short: 1 })
-  scenario = Scenario { name: "long", summary: "", payloads: ["x".repeat(101)], script }
+  scenario = Scenario {
+    name: "long",
+    summary: "",
+    layout: Layout.end_to_end(["x".repeat(101)]),
+    script,
+  }
+
   var user = User { app: App.new([scenario], :waits_forever) }
   expect user.press("\rv").contains("t1120 #101 ring stores 1 of A101's 1 byte")
 }
@@ -254,7 +261,7 @@ const nine_writes: List<Text> = List.filled(9, "abcdefghijklmn")
 const crowd = Scenario {
   name: "crowd",
   summary: "",
-  payloads: nine_writes,
+  layout: Layout.end_to_end(nine_writes),
   script: List.filled(36, Fault { delivery: :reordered }),
 }
 
@@ -284,16 +291,17 @@ test "that holds with the longest name, summary, requests and faults" {
   summary =
     each("x", "a " + "b".repeat(43) + " ", "c".repeat(22) + " ", "語", "😀".repeat(11) + "a ")
   fault_count = each(1, 2, 3, 4, 8, 255)
+  payloads: List<Text> = List.filled(9, each("abcdefghijklmn", "a-b-c-d-e-f-g-", ""))
   scenario = Scenario {
     name: "n".repeat(each(1, 30)),
     summary: summary.repeat(160).char_list()[..160].map(char => "{char}").join(""),
-    payloads: List.filled(9, each("abcdefghijklmn", "a-b-c-d-e-f-g-", "")),
+    layout: Layout.end_to_end(payloads),
     script: List.filled(fault_count, Fault { short: 255, delivery: :delayed(255), stall: 255 }),
   }
 
   var user = user_of(scenario)
   screen = user.press("")
-  expect shows_requests(screen, scenario.payloads) and user.selection() == scenario.name
+  expect shows_requests(screen, payloads) and user.selection() == scenario.name
   expect screen.count("entry #") + counted(screen) == fault_count
 
   // A fault that's listed has all three of its numbers, though they take two rows.
@@ -306,14 +314,15 @@ test "no scenario in the library has a fault left out" {
   var user = User {}
   screen = user.press(down.repeat(index))
   expect screen.count("entry #") == scenario.script.count(fault => fault != Fault {})
-  expect shows_requests(screen, scenario.payloads) and not screen.contains("…")
+  payloads = scenario.layout.requests.map(request => request.bytes.utf8_lossy())
+  expect shows_requests(screen, payloads) and not screen.contains("…")
 }
 
 type Letter = u8 where '!' <= it <= '~'
 
 test "no request is split between two rows, whatever its characters" (drawn: [[Letter; 14]; 9]) {
   payloads = drawn.map(letters => letters.map(letter => "{Char(letter)}").join(""))
-  var user = user_of(Scenario { ..crowd, payloads })
+  var user = user_of(Scenario { ..crowd, layout: Layout.end_to_end(payloads) })
   expect shows_requests(user.press(""), payloads)
 }
 
@@ -350,7 +359,7 @@ test "any accepted scenario shows its whole verdict" (
   set_time_limit(120s)
   payloads = sizes[..9 - count % 9].map(size => "x".repeat(14 - size % 15))
   script = List.filled_by(255, number => faults[number % 3])
-  scenario = Scenario { ..crowd, payloads, script }
+  scenario = Scenario { ..crowd, layout: Layout.end_to_end(payloads), script }
   var user = user_of(scenario, bug)
   expect shows_whole_verdict(user.press("\rv"), Replay.new(scenario, bug))
 }

@@ -1,5 +1,5 @@
 import ./format { Tag }
-import ./library { Scenario }
+import ./layout { Layout }
 import ./narration
 import ./ring { Delivery }
 import ./storage { Storage }
@@ -92,7 +92,7 @@ type Wait = u8 where it <= 40
 data SmallFault { short: Cut?, delivery: Delivery, stall: Wait }
 
 fn requests_for(payloads: [Text]) -> List<Request> {
-  Scenario { name: "", summary: "", payloads: payloads.first_items(7), script: [] }.requests()
+  Layout.end_to_end(payloads.first_items(7)).requests
 }
 
 fn script_of(faults: [SmallFault]) -> List<Fault> {

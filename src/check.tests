@@ -1,4 +1,5 @@
 import system { FakeStdout }
+import ./layout { Layout }
 import ./library
 
 with Stdout, Console = FakeStdout.new()
@@ -6,7 +7,7 @@ with Stdout, Console = FakeStdout.new()
 fn printed_lines() -> List<Text> { Stdout.out.utf8_lossy().lines().map(line => copy line) }
 
 fn scenario(script: [Fault], may_abandon: Bool = false) -> Scenario {
-  Scenario { name: "x", summary: "", payloads: ["abc"], script, may_abandon }
+  Scenario { name: "x", summary: "", layout: Layout.end_to_end(["abc"]), script, may_abandon }
 }
 
 const disk_full = List.filled(3, Fault { short: 0 })

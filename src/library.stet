@@ -1,35 +1,16 @@
 // The library of fault scripts. To add one, list it in `scenarios`.
 import extra/fuzzy
-import ./format { Request }
+import ./layout { Layout }
 import ./ring { Fault }
-import ./rules
-
-// It isn't 0, so that an offset in storage can't be mistaken for a position in a request.
-const first_offset = 1000
 
 pub data Scenario {
   name: Text,
   summary: Text,
-  payloads: List<Text>,
+  layout: Layout,
   // The nth fault goes to the nth entry that's posted, whether that's a write or a query.
   script: List<Fault>,
   // The check accepts a run in which the client gives up.
   may_abandon: Bool = false,
-}
-
-// Each request begins where the last one ends, so a write that overruns hits its neighbor.
-pub fn Scenario.requests(self) -> List<Request> {
-  claim rules.are_apart(result)
-  claim result.size == @payloads.size
-  claim every number, payload in @payloads { result[number].bytes == payload.bytes }
-
-  var requests = List<Request>(), offset: Size = first_offset
-  for payload in @payloads {
-    requests.push(Request { offset, bytes: payload.bytes })
-    offset += payload.size
-  }
-
-  requests
 }
 
 // Returns the positions in `listed` of those whose names match, with the best first.
@@ -41,56 +22,55 @@ pub fn search(listed: [Scenario], typed: Str) -> List<Size> {
 const well = Fault {}
 const drop = Fault { delivery: :dropped }
 
-const one_write: List<Text> = ["hello-storage"]
-const two_writes: List<Text> = ["journal-entry", "commit-mark"]
-const three_writes: List<Text> = ["header-v2", "index-block-07", "checksum"]
+const one_write = Layout.end_to_end(["hello-storage"])
+const two_writes = Layout.end_to_end(["journal-entry", "commit-mark"])
+const three_writes = Layout.end_to_end(["header-v2", "index-block-07", "checksum"])
 
-const six_writes: List<Text> = [
-  "alpha", "bravo-two", "charlie", "delta-four", "echo-five", "foxtrot",
-]
+const six_writes =
+  Layout.end_to_end(["alpha", "bravo-two", "charlie", "delta-four", "echo-five", "foxtrot"])
 
 pub const scenarios: List<Scenario> = [
   Scenario {
     name: "clean-run",
     summary: "Nothing goes wrong. Use it to see what a healthy ring does.",
-    payloads: two_writes,
+    layout: two_writes,
     script: [],
   },
   Scenario {
     name: "short-write",
     summary: "The ring stores only the start of a write, and the client has to send the rest.",
-    payloads: one_write,
+    layout: one_write,
     script: [Fault { short: 5 }],
   },
   Scenario {
     name: "short-write-thrice",
     summary: "Three short writes in a row, so each offset depends on all that came before. "
       + "The last leaves just one byte.",
-    payloads: one_write,
+    layout: one_write,
     script: [Fault { short: 3 }, Fault { short: 4 }, Fault { short: 5 }],
   },
   Scenario {
     name: "short-write-then-stall",
     summary: "After a short write the ring stalls, and the resubmission times out in its slot.",
-    payloads: one_write,
+    layout: one_write,
     script: [Fault { short: 5, stall: 12 }],
   },
   Scenario {
     name: "short-write-then-drop",
     summary: "A write is cut short, and the completion that would have said so is dropped.",
-    payloads: one_write,
+    layout: one_write,
     script: [Fault { short: 6, delivery: :dropped }],
   },
   Scenario {
     name: "zero-byte-completion",
     summary: "A resubmission stores nothing, so the next one starts at the same offset.",
-    payloads: one_write,
+    layout: one_write,
     script: [Fault { short: 4 }, Fault { short: 0 }],
   },
   Scenario {
     name: "zero-bytes-until-abandoned",
     summary: "The ring stops making progress on a write, and the client has to give up and say so.",
-    payloads: one_write,
+    layout: one_write,
     script: [Fault { short: 4 }, Fault { short: 0 }, Fault { short: 0 }, Fault { short: 0 }],
     may_abandon: true,
   },
@@ -98,39 +78,39 @@ pub const scenarios: List<Scenario> = [
     name: "drop-completion",
     summary: "Every byte is stored, but the client isn't told. Sending them again would duplicate "
       + "them.",
-    payloads: two_writes,
+    layout: two_writes,
     script: [drop],
   },
   Scenario {
     name: "drop-query-answer",
     summary: "A completion is dropped, and so is the answer to the first query about it.",
-    payloads: one_write,
+    layout: one_write,
     script: [Fault { short: 8, delivery: :dropped }, drop],
   },
   Scenario {
     name: "drop-until-abandoned",
     summary: "Nothing is ever heard of one write, while the other goes through.",
-    payloads: two_writes,
+    layout: two_writes,
     script: [Fault { short: 7, delivery: :dropped }, well, drop, drop, drop],
     may_abandon: true,
   },
   Scenario {
     name: "delay-within-timeout",
     summary: "A short write's completion is slow, but comes before the client loses patience.",
-    payloads: two_writes,
+    layout: two_writes,
     script: [Fault { short: 4, delivery: :delayed(5) }],
   },
   Scenario {
     name: "delay-past-resubmit",
     summary: "A completion comes so late that the rest of its write is already in flight. "
       + "Counting it again would leave a gap.",
-    payloads: one_write,
+    layout: one_write,
     script: [Fault { short: 4, delivery: :delayed(11) }, well, Fault { delivery: :delayed(4) }],
   },
   Scenario {
     name: "reorder-short-writes",
     summary: "Three writes are cut to different lengths, and complete in reverse.",
-    payloads: three_writes,
+    layout: three_writes,
     script: [
       Fault { short: 2, delivery: :reordered },
       Fault { short: 9, delivery: :reordered },
@@ -141,26 +121,26 @@ pub const scenarios: List<Scenario> = [
     name: "reorder-after-wrap",
     summary: "The ring wraps around, and the two writes that reuse its first slots complete in the "
       + "wrong order.",
-    payloads: six_writes,
+    layout: six_writes,
     script: [well, well, well, well, Fault { short: 2, delivery: :reordered }, Fault { short: 5 }],
   },
   Scenario {
     name: "stall-with-full-ring",
     summary: "The ring stalls with every slot taken, so a resubmission has to wait for room.",
-    payloads: six_writes,
+    layout: six_writes,
     script: [Fault { short: 3, stall: 5 }],
   },
   Scenario {
     name: "stall-until-abandoned",
     summary: "A stall outlasts the client's patience. The abandoned write still reaches storage.",
-    payloads: one_write,
+    layout: one_write,
     script: [Fault { short: 5, stall: 40 }],
     may_abandon: true,
   },
   Scenario {
     name: "everything-at-once",
     summary: "Short writes, drops, delays, reordering and a stall, across several wraps.",
-    payloads: six_writes,
+    layout: six_writes,
     script: [
       Fault { short: 2, delivery: :reordered },
       Fault { short: 4, delivery: :dropped },

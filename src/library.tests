@@ -7,7 +7,7 @@ fn names_for(typed: Str) -> List<Text> {
 
 fn steps_of(name: Str) -> List<bench.Step> {
   scenario = scenarios.first_where(each => each.name == name) else panic("there's no {name}")
-  bench.run(scenario.requests(), scenario.script)
+  bench.run(scenario.layout.requests, scenario.script)
 }
 
 test "a few letters find a scenario" {
@@ -25,7 +25,8 @@ test "the client passes every scenario, apart from those that are meant to make 
   scenario = scenarios[each(0..scenarios.size)]
   steps = steps_of(scenario.name)
   storage = steps[steps.size - 1].ring.storage
-  outcome = verdict.judge(scenario.requests(), steps.map(step => step.event), storage).outcome()
+  outcome =
+    verdict.judge(scenario.layout.requests, steps.map(step => step.event), storage).outcome()
   expect outcome == if scenario.name.ends_with("-until-abandoned") { :abandoned } else { :passed }
 }
 

@@ -82,7 +82,10 @@ fn details(scenario: Scenario, columns: Size, rows: Size) {
     }
   }
 
-  for number, payload in scenario.payloads { named.push("{request_name(number)}={payload}") }
+  for number, request in scenario.layout.requests {
+    named.push("{request_name(number)}={request.bytes.utf8_lossy()}")
+  }
+
   requests = named.join("  ")
 
   // Each of the two headings has a blank row above it, and the faults need at least one row.

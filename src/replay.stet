@@ -37,10 +37,10 @@ pub fn Replay.new(take scenario: Scenario, bug: Bug?) -> Replay {
 
   // It's the whole run of this scenario, with this client.
   claim result.scenario == old scenario and result.bug == bug
-  claim result.requests == result.scenario.requests()
+  claim result.requests == result.scenario.layout.requests
   claim identical(result.steps, bench.run(result.requests, result.scenario.script, bug))
 
-  requests = scenario.requests()
+  requests = scenario.layout.requests
   steps = bench.run(requests, scenario.script, bug)
   judged = verdict.judge(requests, steps.map(step => step.event), ring_after(steps).storage)
   Replay { scenario, bug, requests, steps, verdict: judged }

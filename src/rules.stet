@@ -87,6 +87,8 @@ pub spec fn are_apart(requests: [Request]) -> Bool {
   every i, one in requests {
     every j, other in requests {
       i == j
+        or one.bytes.is_empty()
+        or other.bytes.is_empty()
         or one.offset + one.bytes.size <= other.offset
         or other.offset + other.bytes.size <= one.offset
     }

@@ -1,5 +1,7 @@
 // Reads the text of a scenario file. README.md describes the format.
 import unicode
+import ./format { Request }
+import ./layout { Layout }
 import ./library { Scenario }
 import ./ring { Delivery, Fault }
 
@@ -11,6 +13,7 @@ pub table Problem    | fix: Str {
   no_request         | "give this scenario at least one write"
   tenth_request      | "give a scenario at most nine writes"
   bad_request        | "give write at most 14 printable ASCII characters, with no space"
+  overlap            | "move this request, since it shares a byte with an earlier one in its scenario"
   bad_summary        | "give summary at most 160 printable characters"
   second_summary     | "give a scenario at most one summary"
   bad_may_abandon    | "put nothing after may-abandon"
@@ -36,9 +39,9 @@ type Draft { line_number: Int, scenario: Scenario, has_summary: Bool = false }
 // The screens have room for no more than this.
 spec fn is_within_limits(scenario: Scenario) -> Bool {
   1 <= scenario.name.size <= 30
-    and scenario.payloads.size <= 9
+    and scenario.layout.requests.size <= 9
     and scenario.script.size <= 255
-    and every payload in scenario.payloads { payload.size <= 14 }
+    and every request in scenario.layout.requests { request.bytes.size <= 14 }
 }
 
 // Returns the file's scenarios in order, and adds their names to those that are taken. It fails at
@@ -46,7 +49,7 @@ spec fn is_within_limits(scenario: Scenario) -> Bool {
 pub fn parse(text: Str, edit taken: Set<Text>) -> List<Scenario> {
   claim if succeeds {
     every scenario in result {
-      is_within_limits(scenario) and not scenario.payloads.is_empty()
+      is_within_limits(scenario) and not scenario.layout.requests.is_empty()
     }
   }
 
@@ -70,7 +73,7 @@ pub fn parse(text: Str, edit taken: Set<Text>) -> List<Scenario> {
     invariant taken.has_all(old taken)
     invariant every done in scenarios {
       is_within_limits(done)
-        and not done.payloads.is_empty()
+        and not done.layout.requests.is_empty()
         and not (old taken).has(done.name)
         and taken.has(done.name)
     }
@@ -115,11 +118,11 @@ fn Draft.new(line_number: Int, name: Str, edit taken: Set<Text>) -> Draft {
   if not is_name { fail Problem.bad_name }
   if taken.has(name) { fail Problem.name_taken }
   taken.add(name)
-  Draft { line_number, scenario: Scenario { name, summary: "", payloads: [], script: [] } }
+  Draft { line_number, scenario: Scenario { name, summary: "", layout: Layout.new(), script: [] } }
 }
 
 fn Draft.finish(take self) -> Scenario {
-  if @scenario.payloads.is_empty() {
+  if @scenario.layout.requests.is_empty() {
     fail Mistake { line_number: @line_number, problem: :no_request }
   }
 
@@ -131,7 +134,7 @@ fn Draft.add(edit self, keyword: Str, rest: Str) {
   claim if succeeds and is_within_limits(old @scenario) { is_within_limits(@scenario) }
 
   match keyword {
-    "write" => add_request(edit @scenario.payloads, rest)
+    "write" => add_request(edit @scenario.layout, rest)
     "fault" => add_fault(edit @scenario.script, rest)
     "summary" => {
       if @has_summary { fail Problem.second_summary }
@@ -147,10 +150,12 @@ fn Draft.add(edit self, keyword: Str, rest: Str) {
   }
 }
 
-fn add_request(edit payloads: List<Text>, text: Str) {
-  if payloads.size >= 9 { fail Problem.tenth_request }
+fn add_request(edit layout: Layout, text: Str) {
+  if layout.requests.size >= 9 { fail Problem.tenth_request }
   if text.size > 14 or not text.bytes.all(byte => byte is '!'..='~') { fail Problem.bad_request }
-  payloads.push(text)
+  layout.add(Request { offset: layout.next_offset(), bytes: text.bytes }) catch _ {
+    fail Problem.overlap
+  }
 }
 
 fn parse_summary(text: Str) -> Text {

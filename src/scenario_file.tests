@@ -34,7 +34,7 @@ test "a file is read as written, however its lines end" {
     Scenario {
       name: "torn-journal",
       summary: "A write is cut short, and nobody is told.",
-      payloads: ["journal-entry", "commit-mark"],
+      layout: Layout.end_to_end(["journal-entry", "commit-mark"]),
       script: [
         Fault { short: 6, delivery: :dropped },
         Fault {},
@@ -178,11 +178,17 @@ fn Line.may_follow(self, earlier: [Line]) -> Bool {
 }
 
 fn meaning_of(name: Str, lines: [Line]) -> Scenario {
-  var meant = Scenario { name, summary: "", payloads: [], script: List.filled(255, Fault {}) }
-  var highest = 0
+  var meant = Scenario {
+    name,
+    summary: "",
+    layout: Layout.new(),
+    script: List.filled(255, Fault {}),
+  }
+
+  var payloads = List<Text>(), highest = 0
   for line in lines {
     match line {
-      :write(letters) => meant.payloads.push(text_of(letters))
+      :write(letters) => payloads.push(text_of(letters))
       :fault(number, effects) => {
         meant.script[number - 1] = effects.fault()
         highest = max(highest, Int(number))
@@ -192,6 +198,7 @@ fn meaning_of(name: Str, lines: [Line]) -> Scenario {
     }
   }
 
+  meant.layout = Layout.end_to_end(payloads)
   meant.script.truncate(highest)
   meant
 }
