@@ -3,6 +3,7 @@ import sockets { FakeSignals }
 import system { FakeDisk, FakeEnv, FakeLog, FakeStdin, FakeStdout }
 import unix { FakeStderr, FakeTerminal }
 import extra/tui
+import ./scenario_file
 
 with Env = FakeEnv.new(),
   Fs, Disk, FileInfo, FileControl = FakeDisk.new(),
@@ -217,6 +218,17 @@ test "a mistake in any file is refused before anything runs" {
     "write two words",
     "write fifteen-bytes-x",
     "write café",
+    "write de at",
+    "write de at 9001",
+    "write de at -1",
+    "write de at 0x10",
+    "write de at 99999999999999999999",
+    "write de 50",
+    "write de AT 50",
+    "write de at 50 at 60",
+    "write at 5",
+    "write fifteen-bytes-x at 50",
+    "write de at 1002",
     "Write abc",
     "may-abandon yes",
     "scenario x\nwrite abc",
@@ -273,4 +285,86 @@ test "the check's line says what the screen's verdict does" {
     .cut_text(" (fault").0
     .trim_suffix(", not allowed")
   expect line == "{library.scenarios[index].name}: {verdict}"
+}
+
+const page = """
+  scenario page-edge
+  write journal-entry at 4090
+  write commit-mark
+  fault 1 cut 6
+  """
+
+test "the log and the Ring panel use a request's own offset" {
+  Fs.write_file("page.txt", page)
+  screen = screen_after("page.txt", "\r" + " ".repeat(5))
+  expect screen.contains("step 5/11") and screen.contains("2 A2 7 at 4096")
+  expect screen.contains("client submits A1: 13 bytes at 4090")
+  expect screen.contains("client submits B1: 11 bytes at 4103")
+  expect screen.contains("client resubmits A2: 7 bytes at 4096")
+}
+
+test "so does the check" {
+  Fs.write_file("page.txt", page)
+  expect command("--check page.txt") == Ran { lines: ["page-edge: PASS", "1 checked, 0 bad"] }
+  expect command("--check --client restarts page.txt") == Ran {
+    exit_code: 1,
+    lines: [
+      "page-edge: FAIL: A2 is at 4090, not 4096; 4090 was written more than once",
+      "1 checked, 1 bad",
+    ],
+  }
+}
+
+const header = """
+  scenario header-last
+  write payload at 8192
+  write header at 0
+  write crc
+  fault 1 cut 3
+  fault 2 cut 2
+  """
+
+test "requests are named and submitted in the order of their lines" {
+  Fs.write_file("header.txt", header)
+  screen = screen_after("header.txt", "\r   ")
+  expect screen.contains("#1  client submits A1: 7 bytes at 8192")
+  expect screen.contains("#2  client submits B1: 6 bytes at 0 ")
+  expect screen.contains("#3  client submits C1: 3 bytes at 6 ")
+}
+
+test "the check names the lowest bad byte, though it's in a later request" {
+  Fs.write_file("header.txt", header)
+  expect command("--check --client skips-a-byte header.txt") == Ran {
+    exit_code: 1,
+    lines: ["header-last: FAIL: A2 is at 8196, not 8195; 2 was never written", "1 checked, 1 bad"],
+  }
+}
+
+const mixed = """
+  scenario mixed
+  write abc
+  write de at 0512
+  write
+  write f
+  scenario next
+  write abc
+  write at
+  write at at 7
+  """
+
+test "a request with no offset follows the one before it, in its own scenario" {
+  var taken = Set<Text>()
+  places = scenario_file.parse(mixed, edit taken).map(scenario => {
+    scenario.layout.requests.map(request => "{request.bytes.size} at {request.offset}").join(", ")
+  })
+
+  expect places == ["3 at 1000, 2 at 512, 0 at 514, 1 at 514", "3 at 1000, 2 at 1003, 2 at 7"]
+  Fs.write_file("mixed.txt", mixed)
+  expect command("--check mixed.txt")
+    == Ran { lines: ["mixed: PASS", "next: PASS", "2 checked, 0 bad"] }
+}
+
+test "an empty request may lie inside another" {
+  Fs.write_file("inside.txt", "scenario inside\nwrite\nwrite abc at 999\nfault 2 cut 1\n")
+  expect command("--check inside.txt") == Ran { lines: ["inside: PASS", "1 checked, 0 bad"] }
 }

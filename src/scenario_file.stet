@@ -12,7 +12,9 @@ pub table Problem    | fix: Str {
   name_taken         | "choose another name, since a scenario in a file or the library has this one"
   no_request         | "give this scenario at least one write"
   tenth_request      | "give a scenario at most nine writes"
-  bad_request        | "give write at most 14 printable ASCII characters, with no space"
+  bad_request        | "give write one word of at most 14 printable ASCII characters, and any offset as at N"
+  bad_offset         | "end the line with at and one offset from 0 to 9000, in plain digits"
+  empty_with_offset  | "put the request's text before at, since an empty request takes no offset"
   overlap            | "move this request, since it shares a byte with an earlier one in its scenario"
   bad_summary        | "give summary at most 160 printable characters"
   second_summary     | "give a scenario at most one summary"
@@ -150,12 +152,22 @@ fn Draft.add(edit self, keyword: Str, rest: Str) {
   }
 }
 
-fn add_request(edit layout: Layout, text: Str) {
+fn add_request(edit layout: Layout, words: Str) {
   if layout.requests.size >= 9 { fail Problem.tenth_request }
+  (text, rest) = split_first_word(words)
   if text.size > 14 or not text.bytes.all(byte => byte is '!'..='~') { fail Problem.bad_request }
-  layout.add(Request { offset: layout.next_offset(), bytes: text.bytes }) catch _ {
-    fail Problem.overlap
-  }
+  if text == "at" and rest.parse_digits(10) is not none { fail Problem.empty_with_offset }
+  offset = if rest.is_empty() { layout.next_offset() } else { parse_offset(rest) }
+  layout.add(Request { offset, bytes: text.bytes }) catch _ { fail Problem.overlap }
+}
+
+// Reads "at OFFSET", with nothing after it.
+fn parse_offset(words: Str) -> Size {
+  (word, digits) = split_first_word(words)
+  if word != "at" { fail Problem.bad_request }
+  offset = digits.parse_digits(10) else fail Problem.bad_offset
+  if offset > 9000 { fail Problem.bad_offset }
+  offset
 }
 
 fn parse_summary(text: Str) -> Text {

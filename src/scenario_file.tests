@@ -74,6 +74,26 @@ test problem_with {
   "write a\x7f"                           => :bad_request
   "write a\x0c"                           => :bad_request
   "write #fourteen-byte"                  => none
+  "write de at"                           => :bad_offset
+  "write de at 9001"                      => :bad_offset
+  "write de at -1"                        => :bad_offset
+  "write de at +1"                        => :bad_offset
+  "write de at 0x10"                      => :bad_offset
+  "write de at 1_0"                       => :bad_offset
+  "write de at 99999999999999999999"      => :bad_offset
+  "write de at 50 at 60"                  => :bad_offset
+  "write de at 50 # why"                  => :bad_offset
+  "write at at"                           => :bad_offset
+  "write de 50"                           => :bad_request
+  "write de AT 50"                        => :bad_request
+  "write de at50"                         => :bad_request
+  "write fifteen-bytes-x at 50"           => :bad_request
+  "write at 5"                            => :empty_with_offset
+  "write de at 1002"                      => :overlap
+  "write de at 999"                       => :overlap
+  "write abc at 1000"                     => :overlap
+  "write de at 998"                       => none
+  "write de at 1003"                      => none
   "Write abc"                             => :unknown_keyword
   "writeabc"                              => :unknown_keyword
   "\x0c"                                  => :unknown_keyword
@@ -96,6 +116,29 @@ test "names, summaries and requests are accepted up to their limits" {
   expect problem_with("summary {letter.repeat(161)}") == :bad_summary
   expect mistake_in("scenario x\n" + "write\n".repeat(9)) is none
   expect mistake_in("scenario x\n" + "write\n".repeat(10)) == (11, :tenth_request)
+}
+
+// The offset and the text of each request that these lines give.
+fn requests_in(lines: Str) -> List<Text> {
+  requests = parsed("scenario x\n{lines}")[0].layout.requests
+  requests.map(request => "{request.offset}:{request.bytes.utf8_lossy()}")
+}
+
+test requests_in {
+  "write abc at 0"                        => ["0:abc"]
+  "write\tabc \t at\t7 \r\nwrite de"      => ["7:abc", "10:de"]
+  "write abc at 9000\nwrite de"           => ["9000:abc", "9003:de"]
+  "write a at 0000000000000000000000007"  => ["7:a"]
+  "write at\nwrite at at 7\nwrite 5 at 5" => ["1000:at", "7:at", "5:5"]
+  "write\nwrite abc at 999"               => ["1000:", "999:abc"]
+}
+
+test "a request that runs into an earlier one is blamed, though it gives no offset" {
+  expect mistake_in("scenario x\nwrite abc at 10\nwrite de at 7\nwrite fg") == (4, :overlap)
+}
+
+test "each scenario has storage of its own" {
+  expect mistake_in("scenario x\nwrite abc at 10\nscenario y\nwrite abc at 10") is none
 }
 
 test "a summary keeps its spacing, but a tab becomes a space" {
