@@ -332,6 +332,28 @@ test "requests are named and submitted in the order of their lines" {
   expect screen.contains("#3  client submits C1: 3 bytes at 6 ")
 }
 
+test "the Storage panel's columns stay lined up when offsets differ in length" {
+  Fs.write_file("header.txt", header)
+  screen = screen_after("header.txt", "\rv")
+  expect screen.contains("step 18/18") and screen.contains("PASS:")
+  expect screen.lines()[2..6].map(row => row.split_text("│")[1].trim_end()).join("\n") == """
+       at    asked    stored
+     A 8192  payload  payload  completed
+     B 0     header   header   completed
+     C 6     crc      crc      completed
+    """
+}
+
+test "the highest offsets leave room for each request's ending" {
+  Fs.write_file(
+    "far.txt",
+    "scenario far\nwrite abcdefghijklmn at 9000\n" + "write abcdefghijklmn\n".repeat(8),
+  )
+  screen = screen_after("far.txt", "\rv")
+  expect screen.contains("I 9112  abcdefghijklmn") and screen.contains("PASS:")
+  expect screen.count("abcdefghijklmn  completed │") == 9 and screen.count("✓") == 4
+}
+
 test "the check names the lowest bad byte, though it's in a later request" {
   Fs.write_file("header.txt", header)
   expect command("--check --client skips-a-byte header.txt") == Ran {

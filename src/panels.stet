@@ -14,6 +14,9 @@ const warning = Style { color: :yellow }
 // The width of the Ring panel, inside its borders and padding.
 const ring_columns = 23
 
+// No request in a file can begin past 9112.
+const offset_columns = 4
+
 pub fn show(replay: Replay, max_rows: Int) {
   ui.row(() => {
     storage_panel(replay)
@@ -26,10 +29,11 @@ fn storage_panel(replay: Replay) {
   events = replay.events()
   width = max(replay.requests.map(request => request.bytes.size).max() else 0, "stored".size) + 2
   ui.panel("Storage: · unwritten, # written again", width: :fill, padding: (1, 0), () => {
-    ui.label("  at    {"asked".pad_end(width)}stored", style: faint)
+    ui.label("  {"at".pad_end(offset_columns)}  {"asked".pad_end(width)}stored", style: faint)
     for number, request in replay.requests {
+      offset = "{request.offset}".pad_end(offset_columns)
       asked = request.bytes.map(byte => "{glyph(byte)}").join("").pad_end(width)
-      var runs: List<Run> = [Run { text: "{request_name(number)} {request.offset}  {asked}" }]
+      var runs: List<Run> = [Run { text: "{request_name(number)} {offset}  {asked}" }]
       runs.append(stored_cells(request, storage))
       runs.push(Run { text: " ".repeat(width - request.bytes.size) })
       match verdict.ending_of(number, events) {
