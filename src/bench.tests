@@ -152,6 +152,43 @@ test "no planted bug does harm and passes" (
   }
 }
 
+// Leaves out each request that would overlap an earlier one.
+fn scattered(drawn: [(u8, Text)]) -> List<Request> {
+  var layout = Layout.new()
+  for (offset, payload) in drawn.first_items(9) {
+    layout.add(Request { offset, bytes: payload.bytes.first_items(14) }) catch _ {}
+  }
+
+  layout.requests
+}
+
+test "every client first submits each request at its own offset, in order" (
+  drawn: List<(u8, Text)>,
+  faults: List<SmallFault>,
+  bug: Bug?,
+) {
+  requests = scattered(drawn)
+  var firsts = List<Request>()
+  for step in run(requests, script_of(faults), bug) {
+    if step.event is :posted(_, :write(write)) and write.tag.attempt == 0 {
+      expect write.tag.request == firsts.size
+      firsts.push(Request { offset: write.offset, bytes: write.bytes })
+    }
+  }
+
+  expect firsts == requests
+}
+
+test "scattered requests have the outcome that they'd have end to end" (
+  drawn: List<(u8, Text)>,
+  faults: List<SmallFault>,
+  bug: Bug?,
+) {
+  requests = scattered(drawn)
+  packed = Layout.end_to_end(requests.map(request => "x".repeat(request.bytes.size))).requests
+  expect outcome(requests, script_of(faults), bug) == outcome(packed, script_of(faults), bug)
+}
+
 // This goes by the storage that the user is shown at that step, and not by counting completions.
 test "saying completed keeps rule 2 at any step where the request is whole, and at no other" (
   payloads: List<Text>,
@@ -236,8 +273,8 @@ test "many requests pass, though each write stores one byte" {
   expect outcome(requests, List.filled(36, Fault { short: 1 })) == :passed
 }
 
-fn outcome(requests: [Request], script: [Fault]) -> verdict.Outcome {
-  steps = run(requests, script)
+fn outcome(requests: [Request], script: [Fault], bug: Bug? = none) -> verdict.Outcome {
+  steps = run(requests, script, bug)
   storage = steps.last()?.ring.storage else Storage.new()
   verdict.judge(requests, steps.map(step => step.event), storage).outcome()
 }

@@ -162,7 +162,16 @@ type Positive = u8 where it >= 1
 type Fate = drop | reorder | delay(Positive)
 type Letter = u8 where '!' <= it <= '~'
 data Effects { cut: u8?, stall: Positive?, fate: Fate?, seed: u8 }
-type Line = write(List<Letter>) | fault(Positive, Effects) | summary(List<Letter>) | may_abandon
+
+// Most offsets are close together, so that requests often touch or overlap, or are at the limit.
+type Nearby = u8 where it <= 20
+type Place = near_zero(Nearby) | near_first(Nearby) | near_limit(Nearby) | anywhere(u16)
+
+type Line =
+  | write(List<Letter>, Place?)
+  | fault(Positive, Effects)
+  | summary(List<Letter>)
+  | may_abandon
 
 table Gap | text: Str {
   space   | " "
@@ -171,6 +180,35 @@ table Gap | text: Str {
 }
 
 fn text_of(letters: [Letter]) -> Text { letters.map(letter => "{Char(letter)}").join("") }
+
+fn Place.offset(self) -> Size {
+  match self {
+    :near_zero(distance) => distance
+    :near_first(distance) => 990 + Size(distance)
+    :near_limit(distance) => 8985 + Size(distance)
+    :anywhere(offset) => offset
+  }
+}
+
+fn requests_of(lines: [Line]) -> List<Request> {
+  var requests = List<Request>(), end: Size = 1000
+  for line in lines {
+    :write(letters, place) = line else continue
+    offset = place?.offset() else end
+    requests.push(Request { offset, bytes: text_of(letters).bytes })
+    end = offset + letters.size
+  }
+
+  requests
+}
+
+fn asks_for_a_byte_twice(lines: [Line]) -> Bool {
+  offsets = requests_of(lines).flat_map(request => {
+    List.filled_by(request.bytes.size, index => request.offset + index)
+  })
+
+  Set.of(offsets).size < offsets.size
+}
 
 fn Effects.words(self) -> List<Text> {
   var parts = List<List<Text>>()
@@ -202,7 +240,8 @@ fn Effects.fault(self) -> Fault {
 
 fn Line.words(self) -> List<Text> {
   match self {
-    :write(letters) => ["write", text_of(letters)]
+    :write(letters, none) => ["write", text_of(letters)]
+    :write(letters, some(place)) => ["write", text_of(letters), "at", "{place.offset()}"]
     :fault(number, effects) => ["fault", "{number}"] + effects.words()
     :summary(letters) => ["summary", text_of(letters)]
     :may_abandon => ["may-abandon"]
@@ -212,7 +251,10 @@ fn Line.words(self) -> List<Text> {
 // Goes by README.md's words, and shares nothing with the parser.
 fn Line.may_follow(self, earlier: [Line]) -> Bool {
   match self {
-    :write(letters) => letters.size <= 14 and earlier.count(line => line is :write(_)) < 9
+    :write(letters, place) => letters.size <= 14
+      and earlier.count(line => line is :write(_, _)) < 9
+      and (place is none or place is some(given) and given.offset() <= 9000 and letters.size > 0)
+      and not asks_for_a_byte_twice(earlier + [self])
     :fault(number, effects) => not effects.words().is_empty()
       and not earlier.any(line => line is :fault(other, _) and other == number)
     :summary(letters) => letters.size <= 160 and not earlier.any(line => line is :summary(_))
@@ -228,10 +270,10 @@ fn meaning_of(name: Str, lines: [Line]) -> Scenario {
     script: List.filled(255, Fault {}),
   }
 
-  var payloads = List<Text>(), highest = 0
+  var highest = 0
   for line in lines {
     match line {
-      :write(letters) => payloads.push(text_of(letters))
+      :write(_, _) => {}
       :fault(number, effects) => {
         meant.script[number - 1] = effects.fault()
         highest = max(highest, Int(number))
@@ -241,7 +283,7 @@ fn meaning_of(name: Str, lines: [Line]) -> Scenario {
     }
   }
 
-  meant.layout = Layout.end_to_end(payloads)
+  for request in requests_of(lines) { meant.layout.add(request) }
   meant.script.truncate(highest)
   meant
 }
@@ -262,7 +304,7 @@ test "any file that keeps the rules is read exactly as written" (
 ) {
   bodies = drawn.map(lines => {
     var body = List<Line>()
-    for line in lines + [Line.write([])] {
+    for line in lines + [Line.write([], none)] {
       if line.may_follow(body) { body.push(line) }
     }
 
@@ -274,10 +316,28 @@ test "any file that keeps the rules is read exactly as written" (
 }
 
 test "any other is refused, at the first line that breaks one" (body: List<Line>, gap: Gap) {
-  var blamed: Int? = if body.any(line => line is :write(_)) { none } else { 1 }
+  var blamed: Int? = if body.any(line => line is :write(_, _)) { none } else { 1 }
   for index in reverse 0..body.size {
     if not body[index].may_follow(body[..index]) { blamed = index + 2 }
   }
 
   expect mistake_in(file_of([body], gap)).map(found => found.0) == blamed
+}
+
+// A list of any lines seldom gets as far as an overlap, so these are all short writes.
+type Short = u8 where it <= 14
+
+test "writes are accepted up to the first that's out of range or overlaps" (
+  drawn: [(Short, Place?); 9],
+) {
+  body = drawn.map(((size, place)) => Line.write(List.filled(size, Letter('x')), place))
+  for index, line in body {
+    text = file_of([body[..index + 1]], :space)
+    if not line.may_follow(body[..index]) {
+      expect mistake_in(text).map(found => found.0) == index + 2
+      return
+    }
+
+    expect parsed(text)[0].layout.requests == requests_of(body[..index + 1])
+  }
 }
