@@ -74,6 +74,23 @@ pub spec fn has_no_duplicate_or_gap(storage: Storage, request: Request) -> Bool 
   }
 }
 
+// Each of the request's bytes below `limit` was written exactly once, or is past where it stopped.
+pub spec fn is_right_below(
+  storage: Storage,
+  request: Request,
+  may_stop_short: Bool,
+  limit: Int,
+) -> Bool {
+  every index, byte in request.bytes {
+    if request.offset + index < limit {
+      history(storage, request.offset + index) == [byte]
+        or may_stop_short and every later in index..request.bytes.size {
+          history(storage, request.offset + later).is_empty()
+        }
+    }
+  }
+}
+
 pub spec fn holds_nothing_else(storage: Storage, requests: [Request]) -> Bool {
   every offset, _ in storage.writes {
     any request in requests {

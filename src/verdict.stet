@@ -94,6 +94,13 @@ pub fn judge(requests: [Request], events: [Event], storage: Storage) -> Verdict 
       and every request in requests { rules.has_no_duplicate_or_gap(storage, request) }
   }
 
+  // No request has a bad byte below the one that's named.
+  claim if result.bytes is some(:duplicate(at) | :gap(at) | :wrong_byte(at) | :stray_byte(at)) {
+    every number, request in requests {
+      rules.is_right_below(storage, request, rules.was_abandoned(events, number), at)
+    }
+  }
+
   claim if rules.was_cut_off(events) { result.outcome() is :failed }
 
   // Only a FAIL can have the client's user free a buffer twice, or never, or one it doesn't have.
@@ -177,31 +184,69 @@ fn storage_breach(requests: [Request], abandoned: [Bool], storage: Storage) -> B
       }
     })
 
-  var bad_bytes = List<Breach>()
+  claim if result is some(breach) {
+    every number, request in requests {
+      rules.is_right_below(storage, request, abandoned[number], breach.bad_offset())
+    }
+  }
+
+  requested = lowest_request_breach(requests, abandoned, storage)
+  strays = stray_offsets(requests, storage)
+  in_gaps = strays.filter(offset => {
+    requests.any(below => below.offset < offset) and requests.any(above => offset < above.offset)
+  })
+
+  if in_gaps.min() is some(stray) {
+    if requested is some(breach) and breach.bad_offset() < stray { return breach }
+    return :stray_byte(stray)
+  }
+
+  requested else :stray_byte(try strays.first())
+}
+
+// They're in the order that they were first written.
+fn stray_offsets(requests: [Request], storage: Storage) -> List<Int> {
+  claim result.is_empty() == holds_nothing_else(storage, requests)
+
+  storage.writes.keys().filter(offset => {
+    not requests.any(request => 0 <= offset - request.offset < request.bytes.size)
+  })
+}
+
+fn lowest_request_breach(requests: [Request], abandoned: [Bool], storage: Storage) -> Breach? {
+  require abandoned.size == requests.size
+  claim (result is none) == every number, request in requests {
+    if abandoned[number] {
+      rules.has_no_duplicate_or_gap(storage, request)
+    } else {
+      holds_exactly(storage, request)
+    }
+  }
+
+  claim if result is some(breach) {
+    every number, request in requests {
+      rules.is_right_below(storage, request, abandoned[number], breach.bad_offset())
+    }
+  }
+
+  var lowest: Breach? = none
   for number, request in requests {
-    if request_breach(request, storage, abandoned[number]) is some(breach) {
-      bad_bytes.push(breach)
-    }
+    breach = request_breach(request, storage, abandoned[number]) else continue
+    if lowest is some(earlier) and earlier.bad_offset() <= breach.bad_offset() { continue }
+    lowest = breach
   }
 
-  var first_outlier: Breach? = none
-  for offset, _ in storage.writes {
-    if requests.any(request => 0 <= offset - request.offset < request.bytes.size) { continue }
-    if requests.any(below => below.offset < offset)
-        and requests.any(above => offset < above.offset) {
-      bad_bytes.push(:stray_byte(offset))
-    } else if first_outlier is none {
-      first_outlier = :stray_byte(offset)
-    }
-  }
-
-  bad_bytes.min_by(breach => breach.bad_offset()) else first_outlier
+  lowest
 }
 
 fn request_breach(request: Request, storage: Storage, may_stop_short: Bool) -> Breach? {
   claim if not may_stop_short { (result is none) == holds_exactly(storage, request) }
   claim if may_stop_short {
     (result is none) == rules.has_no_duplicate_or_gap(storage, request)
+  }
+
+  claim if result is some(breach) {
+    rules.is_right_below(storage, request, may_stop_short, breach.bad_offset())
   }
 
   var first_missing: Int? = none
