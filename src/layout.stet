@@ -36,6 +36,10 @@ pub fn Layout.next_offset(self) -> Size {
 }
 
 pub fn Layout.add(edit self, take request: Request) {
+  // It's refused only if it has to be, and is otherwise kept as it was given.
+  claim succeeds == rules.are_apart(old @requests + [old request])
+  claim @requests == if succeeds { old @requests + [old request] } else { old @requests }
+
   if @requests.any(earlier => share_a_byte(earlier, request)) { fail Overlap {} }
   @requests.push(request)
 }

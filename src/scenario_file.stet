@@ -153,6 +153,25 @@ fn Draft.add(edit self, keyword: Str, rest: Str) {
 }
 
 fn add_request(edit layout: Layout, words: Str) {
+  // The line adds one request, at the offset that it gives, or else where the last one ends.
+  claim if succeeds {
+    before = (old layout).requests
+    (payload, place) = split_first_word(words)
+    layout.requests.size == before.size + 1
+      and layout.requests[..before.size] == before
+      and layout.requests.last() is some(added)
+      and added.bytes == payload.bytes
+      and if not place.is_empty() {
+        split_first_word(place).1.parse_digits(10) is some(given)
+          and added.offset == given
+          and given <= 9000
+      } else if before.last() is some(last) {
+        added.offset == last.offset + last.bytes.size
+      } else {
+        added.offset == 1000
+      }
+  }
+
   if layout.requests.size >= 9 { fail Problem.tenth_request }
   (text, rest) = split_first_word(words)
   if text.size > 14 or not text.bytes.all(byte => byte is '!'..='~') { fail Problem.bad_request }
