@@ -71,6 +71,9 @@ pub fn run(requests: [Request], script: [Fault], bug: Bug? = none) -> List<Step>
   claim result.last()?.event is some(:cut_off)
     or ring_after(result).is_idle() and ring_after(result).head == ring_after(result).posted.size
 
+  // Not even a planted bug moves a request's first write.
+  claim every entry in ring_after(result).posted { rules.starts_as_asked(entry, requests) }
+
   // The correct client is never cut off, however long the script is, or its stalls and delays.
   claim if bug is none { not rules.was_cut_off(events_of(result)) }
 

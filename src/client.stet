@@ -4,6 +4,7 @@
 // and resubmits only once a completion has said how many were stored.
 import ./flight { InFlight, Report }
 import ./format { Completion, Entry, Request, Tag, Write }
+import ./rules { starts_as_asked }
 
 pub const timeout_ticks = 8
 pub const max_queries = 3
@@ -148,6 +149,8 @@ pub fn Client.poll(edit self, now: Int, has_room: Bool) -> Action? {
     completed = bytes_completed(@partials, write.tag.request)
     write.offset == request.offset + completed and write.bytes == request.bytes[completed..]
   }
+
+  claim if result is some(:post(entry)) { starts_as_asked(entry, @requests) }
 
   // No submission is posted twice.
   claim if result is some(:post(:write(write))) {

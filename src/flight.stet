@@ -22,6 +22,7 @@ pub unique type InFlight {
   pub readonly completed: Size,
 } must finish
   claim @completed <= @request.bytes.size
+  claim if @tag.attempt == 0 { @completed == 0 }
 
 pub fn InFlight.new(number: Size, take request: Request) -> InFlight {
   InFlight { tag: Tag { request: number, attempt: 0 }, request, completed: 0 }

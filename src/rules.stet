@@ -3,7 +3,7 @@
 // These are written apart from the verdict's code, which is proved to agree with them. Don't share
 // helpers between the two, since one slip would then change both.
 import ./bench { Event }
-import ./format { Completion, Request, Tag }
+import ./format { Completion, Entry, Request, Tag }
 import ./storage { Storage, history }
 
 pub spec fn keeps_all(requests: [Request], events: [Event], storage: Storage) -> Bool {
@@ -31,6 +31,16 @@ pub spec fn bytes_served(events: [Event], request: Int) -> Int {
     :served(_, :write(write), _, completion) if write.tag.request == request => completion.count
     else => 0
   })
+}
+
+// Rule 11: a request's first write is all of it, at its own offset.
+pub spec fn starts_as_asked(entry: Entry, requests: [Request]) -> Bool {
+  if entry is :write(write) and write.tag.attempt == 0 {
+    number = write.tag.request
+    number < requests.size
+      and write.offset == requests[number].offset
+      and write.bytes == requests[number].bytes
+  }
 }
 
 // Rule 2: storage holds just the requested bytes, and only an abandoned request may stop short.

@@ -5,6 +5,7 @@ spec fn Bench.is_sound(self, client: Client) -> Bool {
   events = events_of(@steps)
   is_recorded(@steps, @ring)
     and rules.keeps_counts(events)
+    and (every entry in @ring.posted { rules.starts_as_asked(entry, client.requests) })
     and if @bug is none {
       agree(client, @ring)
         and rules.keeps_offsets(client.requests, events)
@@ -20,6 +21,7 @@ spec fn Bench.is_sound(self, client: Client) -> Bool {
 proof fn sound_by_parts(bench: Bench, client: Client) {
   require is_recorded(bench.steps, bench.ring)
   require rules.keeps_counts(events_of(bench.steps))
+  require every entry in bench.ring.posted { rules.starts_as_asked(entry, client.requests) }
   require if bench.bug is none { agree(client, bench.ring) }
   require if bench.bug is none { rules.keeps_offsets(client.requests, events_of(bench.steps)) }
   require if bench.bug is none {
