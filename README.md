@@ -32,9 +32,19 @@ Spaces or tabs separate words. Lines may be indented, and may end in CRLF. Blank
 |-|-|
 | `scenario NAME` | Begins a scenario, whose other lines follow in any order. NAME is 1 to 30 lowercase letters, digits or hyphens. No other scenario may have it, in any file or the library |
 | `write TEXT` | Adds the next request: up to 14 printable ASCII characters, with no space. `write` alone is an empty request. A scenario has one to nine |
+| `write TEXT at OFFSET` | The same, with the request's first byte at OFFSET, which is plain digits from 0 to 9000. An empty request takes no offset, so `write at 5` is refused, while `write at` writes the word "at" |
 | `fault N` | Gives entry N one or more effects, in any order: `cut BYTES`, `stall TICKS`, and at most one of `drop`, `reorder` and `delay TICKS`. A line can't repeat an effect, nor a scenario an N. Numbers are plain digits, from 1 to 255, but BYTES may be 0 |
 | `summary TEXT` | Up to 160 printable characters, at most once |
 | `may-abandon` | Tells the check that giving up is acceptable here, at most once. In the library, just the three until-abandoned scenarios have it |
+
+A `write` with no offset begins where the request before it in its scenario ends, or at 1000 if it's the first. So here commit-mark is at 4103:
+
+    scenario page-edge
+    write journal-entry at 4090
+    write commit-mark
+    fault 1 cut 6
+
+Requests may run past 9000, leave gaps and come in any order of offset. They're named, listed and first submitted in the order of their lines. **Two requests in a scenario can't share a byte,** since even the correct client would then store it twice. The later line is refused, whether or not it gives an offset.
 
 The script lists every entry up to the highest N, and those with no fault go well. Faults that don't fit in the picker are counted, as in "and 24 more".
 
@@ -60,14 +70,14 @@ An abandoned request may hold just a first part of its bytes. **An abandoned wri
 
 **A run is cut off once the client has taken 100 turns for each request,** counted from the start, and afresh each time the ring serves an entry that the script lists. A turn is a post or a report that the client is polled for, or a tick in which the ring is idle, so stalls and delays cost it nothing. The last step then reads "run cut off: the client never finished". The verdict is FAIL, with the rules judged on what had happened by then. The limit can't stop a client that loops forever inside one call of `poll` or `receive`.
 
-The verdict is PASS, FAIL with one breach of each broken rule, or ABANDONED if no rule was broken but the client gave up on a request. The breach is the earliest, except that a bad byte is the one with the lowest offset in a request.
+The verdict is PASS, FAIL with one breach of each broken rule, or ABANDONED if no rule was broken but the client gave up on a request. The breach is the earliest, except that a bad byte is the one with the lowest offset, in any request or in a gap between two.
 
 "Every submission is accounted for" also requires exactly one report for each request, even an empty one, and none for anything else. Its line names the first of these that applies: a submission that was silently lost, the earliest report too many, the first request with no report, and a client that never finished.
 
 Your own client goes in src/client.stet, and the ring's format is in src/format.stet. To add a scenario to the library, list it in src/library.stet. At 80 by 24 there's room for nine requests of up to 14 bytes.
 
 ## What's proved
-The four rules are written out in src/rules.stet, and the proofs cover every script and any list of payloads. They cover the client as it is here, with or without a planted bug. If you change it, run `stet prove`, because `stet build` doesn't check them.
+The four rules are written out in src/rules.stet, and the proofs cover every script and any list of requests that don't share a byte. No scenario can hold two that do. They cover the client as it is here, with or without a planted bug. If you change it, run `stet prove`, because `stet build` doesn't check them.
 
 **A run with the correct client** keeps all four rules, so its verdict is never FAIL.
 - It's never cut off, however many faults the script has and however long its stalls and delays are.
@@ -78,6 +88,7 @@ The four rules are written out in src/rules.stet, and the proofs cover every scr
 
 **Any run,** even with a planted bug:
 - It can't go on forever, and nor can working out its verdict. Either its last step says that it was cut off, or the ring has served every entry.
+- A request's first write holds all of it, and goes to its own offset.
 - The ring stores just the bytes that it reports, and never hands over a completion for more than was submitted under its tag. So long as queries are about writes that were posted, an answer is the count that a write with that tag stored.
 - The steps have every entry that was posted, and account for every byte that was stored.
 
@@ -85,11 +96,12 @@ The four rules are written out in src/rules.stet, and the proofs cover every scr
 - It's worked out from the steps and the final storage of the run that's being shown. That's the whole run of its scenario, with the chosen client.
 - It marks a rule as broken just when that rule was, and it's FAIL just when any was. Otherwise it's ABANDONED if the client gave up on a request, and PASS if it didn't.
 - A run that was cut off is a FAIL.
+- When it names a bad byte, no request has one at a lower offset.
 - After a PASS, storage has each requested byte written exactly once, and no others. After a PASS or an ABANDONED, each request was reported exactly once, nothing else was reported, and no request was reported completed before the ring had stored all of its bytes.
 
 **The check** returns exit code 0 just when every scenario that it's given keeps all four rules with the chosen client, and has no request abandoned without may-abandon. Otherwise it returns 1. What it prints, and that it's given the right scenarios and client, are only tested.
 
-**Files:** neither the check nor the screen starts until loading has succeeded. A scenario that's read from a file has one to nine requests of at most 14 bytes, a script of at most 255 entries, and a name that wasn't already taken. A `fault` line changes only the entry that it names, and never replaces an earlier fault. The rest of reading a file is only tested.
+**Files:** neither the check nor the screen starts until loading has succeeded. A scenario that's read from a file has one to nine requests of at most 14 bytes, a script of at most 255 entries, and a name that wasn't already taken. A `write` line adds one request, with its text, at the offset that it gives or else where the one before it ends. A `fault` line changes only the entry that it names, and never replaces an earlier fault. Splitting a line into words, and the rest of reading a file, are only tested.
 
 The proofs stop at the run and the verdict as data, before they're drawn. They're about the bench's lockstep, in which the client and the ring take turns. They don't rule out a panic, or running out of memory.
 
@@ -102,7 +114,8 @@ A post into a full ring, serving an empty or stalled one, and any overflow or ba
 - That each fault strikes its own entry and does what it says, and that every completion that arrives is in the steps and is handed to the client.
 - Just when a faulty client is cut off, and that waits-forever isn't while its answer is still to come.
 - That an edited client which goes silent, or posts or reports forever, gets its verdict within two seconds on the library's scenarios. test/edited-clients.sh makes those edits in a copy of the client.
-- Which breach the verdict names when a rule is broken.
+- Which breach the verdict names when a rule is broken, beyond what's said above of a bad byte.
+- That requests are first submitted in the order of their lines.
 - That a file is read exactly as written, or refused at its first mistake. Generated files are compared with a plain model of the format.
 - The check's lines and warnings, and that they say what the screen does. test/edited-clients.sh also checks a client that gives up on every short write.
 - That every request and the whole verdict fit at 80 by 24, and that a run of 255 faults opens within two seconds.
