@@ -16,16 +16,16 @@
 9. The check gives each run the verdict that the screen gives it, and exits 0 only if every scenario ran and none was bad.
 10. At 80 by 24, every accepted scenario shows its whole verdict, and the picker shows all its requests.
 11. A request's first write goes to the offset that its file gives it.
-12. A file that gives no offset is accepted and run just as it was before a `write` could have one.
+12. Every file that was accepted before a `write` could give an offset runs just as it did.
 
 Rules 1, 2 and 4 are about the correct client. A planted bug is there to break them, and rule 5 covers that.
 
 ## Other rules
 - If a client reports a request as both completed and abandoned, that breaks rule 4, and rule 2 holds it to "completed".
 - Each step keeps a copy of the ring, so a scenario in the source that's far beyond a file's limits takes a lot of memory: about 375 MB for eight 4 KB requests with 32 short writes. It's judged correctly, but its panels are cut off and don't scroll.
-- A request with no offset of its own begins where the one before it ends, or at 1000 if it's the first. That may be past 9000, and it's how all of the library's lie.
-- A `write` that shares a byte with an earlier one in its scenario is refused at its own line, whether or not it gives an offset. Requests may touch, and an empty one has no bytes, so it may lie inside another.
-- Of several bad bytes, the verdict names the one with the lowest offset, whatever the order of the requests. That includes a stray byte in a gap between two of them.
+- The library's requests lie end to end from offset 1000.
+- A request with no offset of its own may begin past 9000.
+- Requests may touch. An empty one has no bytes, so it may lie inside another.
 - Writing a byte again is a duplicate, even if the value is the same.
 - A reordered completion waits until another has been reaped. If several are waiting, they come out last first.
 - A completion for a submission that isn't in flight is ignored. One that reports more than was submitted makes the client abandon the request.
