@@ -77,33 +77,45 @@ The verdict is PASS, FAIL with one breach of each broken rule, or ABANDONED if n
 Your own client goes in src/client.stet, and the ring's format is in src/format.stet. To add a scenario to the library, list it in src/library.stet. At 80 by 24 there's room for nine requests of up to 14 bytes.
 
 ## What's proved
-The four rules are written out in src/rules.stet, and the proofs cover every script and any list of requests that don't share a byte. No scenario can hold two that do. They cover the client as it is here, with or without a planted bug. If you change it, run `stet prove`, because `stet build` doesn't check them.
+A run is judged by four rules, which src/rules.stet gives in full:
+1. A resubmission starts at its request's offset plus the bytes already stored.
+2. No byte is duplicated or skipped, and no request is reported completed too soon.
+3. No completion reports more bytes than were submitted.
+4. Every submission is accounted for, and each request is reported exactly once.
 
-**A run with the correct client** keeps all four rules, so its verdict is never FAIL.
+The proofs cover every script, and any requests that don't share a byte. No scenario can hold two that do. They cover the client as it is here, with or without a planted bug. If you change it, run `stet prove`, because `stet build` doesn't check them.
+
+**A run with the correct client** keeps all four rules, so its verdict is PASS or ABANDONED, and never FAIL.
 - It's never cut off, however many faults the script has and however long its stalls and delays are.
 - Each write starts at its request's offset plus the bytes that the ring has stored of it, and holds exactly the rest.
-- At every step, no byte has been stored twice, skipped or stored outside a request. A request that's reported completed has exactly its bytes in storage, then and at the end. An abandoned one has a first part of them.
-- Each request has exactly one report in the run, and no submission is lost. The compiler also refuses code that drops a submission without completing, resubmitting or abandoning it.
-- When the client is handed a completion for a posted submission that's still in flight, it acts on it. It gives up only when its query count or its count of empty completions is at the limit, or a completion claims too much.
+- At every step, no byte has been stored twice, skipped or stored outside a request. A request that's reported completed has exactly its bytes in storage, then and at the end. An abandoned one has a first part of them, or none.
+- Each request has exactly one report, and no submission is lost. The compiler also refuses code that drops a submission without completing, resubmitting or abandoning it.
+- The client acts on every completion that it's handed for a submission that it's waiting on. It gives up only when its count of queries or of empty completions is at the limit, or a completion reports too many bytes.
 
 **Any run,** even with a planted bug:
-- It can't go on forever, and nor can working out its verdict. Either its last step says that it was cut off, or the ring has served every entry.
+- It ends, and so does working out its verdict. Either its last step says that it was cut off, or the ring has served every entry.
 - A request's first write holds all of it, and goes to its own offset.
-- The ring stores just the bytes that it reports, and never hands over a completion for more than was submitted under its tag. So long as queries are about writes that were posted, an answer is the count that a write with that tag stored.
-- The steps have every entry that was posted, and account for every byte that was stored.
+- The ring stores just the bytes that it reports, and no completion reports more bytes than its submission held. A query's answer is the count that its write stored, so long as the client asks only about writes that it has posted.
+- The steps have every entry that was posted, and account for every byte that was stored. That they have every completion, and every report by a faulty client, is only tested.
 
-**The verdict:**
-- It's worked out from the steps and the final storage of the run that's being shown. That's the whole run of its scenario, with the chosen client.
-- It marks a rule as broken just when that rule was, and it's FAIL just when any was. Otherwise it's ABANDONED if the client gave up on a request, and PASS if it didn't.
+**The verdict** is worked out from the steps and the final storage of the run that's being shown. That's the whole run of its scenario, with the chosen client.
+- It marks a rule as broken just when the steps or storage break it, and it's FAIL just when any rule is. Otherwise it's ABANDONED if the client gave up on a request, and PASS if it didn't.
 - A run that was cut off is a FAIL.
 - When it names a bad byte, no request has one at a lower offset.
-- After a PASS, storage has each requested byte written exactly once, and no others. After a PASS or an ABANDONED, each request was reported exactly once, nothing else was reported, and no request was reported completed before the ring had stored all of its bytes.
+- After a PASS, storage has each requested byte written exactly once, and no others.
+- After a PASS or an ABANDONED, the steps have exactly one report for each request and none for anything else. No request was reported completed before the ring had stored all of its bytes.
 
 **The check** returns exit code 0 just when every scenario that it's given keeps all four rules with the chosen client, and has no request abandoned without may-abandon. Otherwise it returns 1. What it prints, and that it's given the right scenarios and client, are only tested.
 
-**Files:** neither the check nor the screen starts until loading has succeeded. A scenario that's read from a file has one to nine requests of at most 14 bytes, a script of at most 255 entries, and a name that wasn't already taken. A `write` line adds one request, with its text, at the offset that it gives or else where the one before it ends. A `fault` line changes only the entry that it names, and never replaces an earlier fault. Splitting a line into words, and the rest of reading a file, are only tested.
+**Files** are only partly proved:
+- Neither the check nor the screen starts until loading has succeeded.
+- A scenario from a file has one to nine requests of at most 14 bytes, and a script of at most 255 entries. No other scenario in that file has its name. That no other file has it, nor the library, is only tested.
+- Reading one `write` line adds one request, with its text, at the offset that it gives or else where the one before it ends.
+- Reading one `fault` line changes only the entry that it names, and never replaces an earlier fault.
 
-The proofs stop at the run and the verdict as data, before they're drawn. They're about the bench's lockstep, in which the client and the ring take turns. They don't rule out a panic, or running out of memory.
+So **that a file runs as you wrote it is only tested.** No proof says that a good file is accepted, that its lines are split into the right words and each reaches its scenario, or that a fault has the effects that its line gives.
+
+The proofs are about runs in which the client and the ring take turns, as they do on the screen and in the check. They don't cover what's drawn, and don't rule out a panic or running out of memory.
 
 ## What's checked at run time
 A post into a full ring, serving an empty or stalled one, and any overflow or bad index that the compiler couldn't rule out cause a panic.
@@ -111,7 +123,7 @@ A post into a full ring, serving an empty or stalled one, and any overflow or ba
 ## What's only tested
 - That the client gets its requests through when the ring lets it, and how it counts ticks, queries and empty completions. A client that gave up too soon would still keep all four rules.
 - The byte rule when the client and the ring run at the same time, each at its own pace. A simulation checks that at each step.
-- That each fault strikes its own entry and does what it says, and that every completion that arrives is in the steps and is handed to the client.
+- That each fault strikes its own entry and does what it says, and that every completion that arrives is handed to the client.
 - Just when a faulty client is cut off, and that waits-forever isn't while its answer is still to come.
 - That an edited client which goes silent, or posts or reports forever, gets its verdict within two seconds on the library's scenarios. test/edited-clients.sh makes those edits in a copy of the client.
 - Which breach the verdict names when a rule is broken, beyond what's said above of a bad byte.
