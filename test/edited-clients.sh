@@ -8,7 +8,7 @@ trap 'rm -rf "$work"' EXIT
 cd "$work"
 cp -R "$project/src" "$project/package.stet" .
 
-cat > src/main.stet <<'END'
+cat > src/runs.stet <<'END'
 import ./bugs { Bug }
 import ./library
 import ./narration
@@ -31,24 +31,53 @@ fn main() {
   }
 }
 END
-rm src/main.tests
+
+cat > src/screen.stet <<'END'
+import extra/term_ui as ui
+import ./app { App, show }
+
+// Prints the screen that each argument's keys lead to.
+fn main() {
+  var app = App.new([], none), session = ui.Session.new((80, 24))
+  for keys in Env.args() {
+    session.send_keys(keys)
+    frame = session.render((edit provider) => with ui.View = edit provider { show(edit app) })
+    Console.print(frame.text())
+  }
+}
+END
 
 fail() { echo "$mistake: $1" >&2; exit 1; }
 
 # Takes the mistake's name, and a sed command that makes it.
-build_with() {
+edit_client() {
   mistake=$1
   sed "$2" "$project/src/client.stet" > src/client.stet
   if cmp -s "$project/src/client.stet" src/client.stet; then fail "the edit no longer applies"; fi
-  stet build src/main.stet --dev -o runs > build.log 2>&1 || fail "$(cat build.log)"
 }
 
+build() { stet build "src/$1.stet" --dev -o "$1" > build.log 2>&1 || fail "$(cat build.log)"; }
+
 run_with() {
-  build_with "$1" "$2"
+  edit_client "$1" "$2"
+  build runs
   timeout 60 ./runs > runs.txt || fail "not every run ended in a verdict"
 }
 
+# Runs the real program's check with these options, and expects it to find a bad run.
+check() {
+  code=0
+  timeout 60 ./main --check "$@" > runs.txt || code=$?
+  [ "$code" = 1 ] || fail "the check exited with $code"
+  [ "$(wc -l < runs.txt)" -eq 18 ] || fail "the check printed $(cat runs.txt)"
+}
+
+press() { timeout 60 ./screen "$@" > runs.txt || fail "the screen crashed"; }
+enter=$(printf '\r')
+
 expect_line() { grep -qxF "$1" runs.txt || fail "no run shows \"$1\""; }
+expect_text() { grep -qF "$1" runs.txt || fail "there's no \"$1\" in $(cat runs.txt)"; }
+expect_end() { [ "$(tail -n 1 runs.txt)" = "$1" ] || fail "it ended in $(tail -n 1 runs.txt)"; }
 
 cut_off="run cut off: the client never finished; failed"
 
@@ -77,10 +106,24 @@ expect_line \
   "stall-until-abandoned, edited: client reports A completed; failed; A was reported more than once"
 
 # This breaks no rule, so only the real program's check can catch it.
-cp "$project/src/main.stet" src/main.stet
-build_with "it gives up on any short write" 's/if count > flight.size()/if count != flight.size()/'
-code=0
-timeout 60 ./runs --check > runs.txt || code=$?
-[ "$code" = 1 ] || fail "the check exited with $code"
+edit_client "it gives up on any short write" 's/if count > flight.size()/if count != flight.size()/'
+build main
+check
 expect_line "short-write: ABANDONED, not allowed"
-[ "$(tail -n 1 runs.txt)" = "17 checked, 12 bad" ] || fail "it ended in $(tail -n 1 runs.txt)"
+expect_end "17 checked, 12 bad"
+
+edit_client "it posts into a full ring" '/if not has_room { return none }/d'
+build main
+check
+expect_end "17 checked, 3 bad"
+bad=$(grep FAIL runs.txt | cut -d : -f 1 | paste -s -d ' ' -)
+[ "$bad" = "reorder-after-wrap stall-with-full-ring everything-at-once" ] || fail "$bad failed"
+build screen
+press "wrap${enter}v"
+expect_text "step 5/5"
+expect_text "t0   #1  client submits A1"
+expect_text "t0   #2  client submits B1"
+expect_text "t0   #3  client submits C1"
+expect_text "t0   #4  client submits D1"
+expect_text "t0       run cut off: the client posted into a full ring"
+expect_text "FAIL: a rule was broken."
