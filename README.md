@@ -70,6 +70,8 @@ An abandoned request may hold just a first part of its bytes. **An abandoned wri
 
 **A run is cut off once the client has taken 100 turns for each request,** counted from the start, and afresh each time the ring serves an entry that the script lists. A turn is a post or a report that the client is polled for, or a tick in which the ring is idle, so stalls and delays cost it nothing. The last step then reads "run cut off: the client never finished". The verdict is FAIL, with the rules judged on what had happened by then. The limit can't stop a client that loops forever inside one call of `poll` or `receive`.
 
+**A run is also cut off if the client posts into a full ring.** That entry never reaches the ring, and the last step reads "run cut off: the client posted into a full ring". The verdict is FAIL, judged in the same way.
+
 The verdict is PASS, FAIL with one breach of each broken rule, or ABANDONED if no rule was broken but the client gave up on a request. The breach is the earliest, except that a bad byte is the one with the lowest offset, in any request or in a gap between two.
 
 "Every submission is accounted for" also requires exactly one report for each request, even an empty one, and none for anything else. Its line names the first of these that applies: a submission that was silently lost, the earliest report too many, the first request with no report, and a client that never finished.
@@ -118,7 +120,7 @@ So **that a file runs as you wrote it is only tested.** No proof says that a goo
 The proofs are about runs in which the client and the ring take turns, as they do on the screen and in the check. They don't cover what's drawn, and don't rule out a panic or running out of memory.
 
 ## What's checked at run time
-A post into a full ring, serving an empty or stalled one, and any overflow or bad index that the compiler couldn't rule out cause a panic.
+Serving an empty or stalled ring, and any overflow or bad index that the compiler couldn't rule out cause a panic.
 
 ## What's only tested
 - That the client gets its requests through when the ring lets it, and how it counts ticks, queries and empty completions. A client that gave up too soon would still keep all four rules.
@@ -126,6 +128,7 @@ A post into a full ring, serving an empty or stalled one, and any overflow or ba
 - That each fault strikes its own entry and does what it says, and that every completion that arrives is handed to the client.
 - Just when a faulty client is cut off, and that waits-forever isn't while its answer is still to come.
 - That an edited client which goes silent, or posts or reports forever, gets its verdict within two seconds on the library's scenarios. test/edited-clients.sh makes those edits in a copy of the client.
+- That an edited client gets a verdict, whatever it posts or reports. test/any-client.sh draws its mistakes, and the scenarios.
 - Which breach the verdict names when a rule is broken, beyond what's said above of a bad byte.
 - That requests are first submitted in the order of their lines.
 - That a file is read exactly as written, or refused at its first mistake. Generated files are compared with a plain model of the format.

@@ -9,6 +9,12 @@ import ./format { Completion, Entry, Request }
 import ./ring { Fault, Ring }
 import ./rules
 
+// Why a run was cut off.
+pub table Cutoff | words: Str {
+  out_of_turns   | "the client never finished"
+  full_ring      | "the client posted into a full ring"
+}
+
 // Entries are numbered from 0, in the order that they were posted.
 pub type Event =
   | posted(number: Size, Entry)
@@ -16,8 +22,8 @@ pub type Event =
   | reaped(Completion)
   | ignored(Completion)
   | reported(Report)
-  // The client had used all of its turns. Nothing follows this.
-  | cut_off
+  // Nothing follows this.
+  | cut_off(Cutoff)
 
 // An event, and the ring as it left it.
 pub data Step { tick: Int, event: Event, ring: Ring }
@@ -68,7 +74,7 @@ pub fn run(requests: [Request], script: [Fault], bug: Bug? = none) -> List<Step>
 
   // The steps leave nothing out, and go on until the ring has nothing left to do, or say why not.
   claim tells_all(events_of(result), ring_after(result))
-  claim result.last()?.event is some(:cut_off)
+  claim result.last()?.event is some(:cut_off(_))
     or ring_after(result).is_idle() and ring_after(result).head == ring_after(result).posted.size
 
   // Not even a planted bug moves a request's first write.
@@ -110,9 +116,8 @@ pub fn run(requests: [Request], script: [Fault], bug: Bug? = none) -> List<Step>
     invariant bench.has_enough_turns(client) or client.is_done() and bench.ring.is_idle()
     decreases (max(script.size - bench.ring.head, 0), bench.moves_left(), bench.ticks_to_wait())
 
-    bench.post_all(edit client)
-    if bench.is_out_of_turns() {
-      bench.record(:cut_off)
+    if bench.post_all(edit client) is some(cutoff) {
+      bench.record(:cut_off(cutoff))
       break
     }
 
@@ -153,13 +158,15 @@ fn Bench.report(edit self, report: Report) {
   @record(:reported(report))
 }
 
-fn Bench.post_all(edit self, edit client: Client) {
+// Returns why the run has to be cut off, if it does.
+fn Bench.post_all(edit self, edit client: Client) -> Cutoff? {
   proved require @is_sound(client) and @has_enough_turns(client)
   claim @is_sound(client)
   claim @has_enough_turns(client)
   claim client.requests == old client.requests and @ring.head == old @ring.head
   claim @moves_left() < (old self).moves_left() or identical(self, old self)
   claim if @bug is none and @ring.has_room() { client.is_waiting(@now) }
+  claim if result is none { not @is_out_of_turns() } else { @bug is not none }
 
   while not @is_out_of_turns() and client.poll(@client_time(), @ring.has_room()) is some(action) {
     decreases @turn_limit - @turns
@@ -171,6 +178,7 @@ fn Bench.post_all(edit self, edit client: Client) {
     match action {
       :post(entry) if @bug is some(bug) and bug.invented_answer(entry) is some(answer) =>
         @tell(edit client, answer)
+      :post(_) if not @ring.has_room() => return :full_ring
       :post(entry) => {
         number = @ring.posted.size
         @ring.post(entry)
@@ -190,6 +198,8 @@ fn Bench.post_all(edit self, edit client: Client) {
       }
     }
   }
+
+  if @is_out_of_turns() { :out_of_turns } else { none }
 }
 
 // Only the claims look at the client.

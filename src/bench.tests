@@ -69,7 +69,7 @@ test "a silent client gets 100 turns for each request, from the script's latest 
   requests = requests_for(List.filled(count, "abc"))
   steps = run(requests, List.filled(count, Fault { delivery: :dropped }), :waits_forever)
   last = steps[steps.size - 1]
-  expect last.event is :cut_off and last.tick == count + 100 * count
+  expect last.event is :cut_off(:out_of_turns) and last.tick == count + 100 * count
 }
 
 test "a client that waits forever is cut off only if what it waits for will never come" (
@@ -79,7 +79,7 @@ test "a client that waits forever is cut off only if what it waits for will neve
   requests = requests_for(payloads)
   steps = run(requests, script_of(faults), :waits_forever)
   is_finished = steps.count(step => step.event is :reported(_)) == requests.size
-  expect steps.find_where(step => step.event is :cut_off)
+  expect steps.find_where(step => step.event is :cut_off(_))
     == if is_finished { none } else { some(steps.size - 1) }
   expect ring_after(steps).is_idle()
 }

@@ -42,7 +42,7 @@ pub fn describe_event(event: Event) -> Text {
       :completed => "client reports {request_name(report.tag.request)} completed"
       :abandoned(reason) => "client abandons {report.tag}: {reason.words}"
     }
-    :cut_off => "run cut off: the client never finished"
+    :cut_off(cutoff) => "run cut off: {cutoff.words}"
   }
 }
 

@@ -159,7 +159,7 @@ pub spec fn accounts_for_all(requests: [Request], events: [Event]) -> Bool {
 }
 
 pub spec fn was_cut_off(events: [Event]) -> Bool {
-  any event in events { event is :cut_off }
+  any event in events { event is :cut_off(_) }
 }
 
 // After each submission comes a resubmission, or a report on it or on a later attempt.

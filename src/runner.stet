@@ -75,7 +75,7 @@ fn log(replay: Replay) {
 fn entry_label(event: Event) -> Text {
   match event {
     :posted(number, _) | :served(number, _, _, _) => "#{number + 1}"
-    :reaped(_) | :ignored(_) | :reported(_) | :cut_off => ""
+    :reaped(_) | :ignored(_) | :reported(_) | :cut_off(_) => ""
   }
 }
 
@@ -85,7 +85,7 @@ fn event_color(event: Event) -> Color {
     :served(_, _, fault, _) => if fault == Fault {} { :usual } else { :yellow }
     :reaped(_) => :usual
     :reported(report) => if report.ending is :completed { :green } else { :magenta }
-    :cut_off => :red
+    :cut_off(_) => :red
   }
 }
 

@@ -355,5 +355,5 @@ fn report_breach(requests: [Request], events: [Event]) -> Breach? {
 }
 
 fn unfinished_run(events: [Event]) -> Breach? {
-  if events.any(event => event is :cut_off) { :never_finished } else { none }
+  if events.any(event => event is :cut_off(_)) { :never_finished } else { none }
 }

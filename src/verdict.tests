@@ -1,4 +1,5 @@
 // The runs here are written by hand, so they can go wrong in ways that the ring and client don't.
+import ./bench { Cutoff }
 import ./flight { Report }
 import ./format { Write }
 import ./narration
@@ -138,8 +139,9 @@ test "a breach fails a run in which a request was also abandoned" {
 
 test "a run that was cut off fails, and names that only if the fourth rule has no other breach" {
   whole = half_done().write(1, 12, "cd", 2)
-  expect whole.then(:cut_off).breaches() == [:lost(tag(1))]
-  reported = whole.end(1, each(Ending.completed, :abandoned(:no_answer))).then(:cut_off)
+  cut_off = Event.cut_off(each(Cutoff.all))
+  expect whole.then(cut_off).breaches() == [:lost(tag(1))]
+  reported = whole.end(1, each(Ending.completed, :abandoned(:no_answer))).then(cut_off)
   expect reported.breaches() == [:never_finished] and reported.verdict().outcome() == :failed
 }
 
@@ -177,6 +179,6 @@ test "the fourth rule names a lost submission, then a report too many, then a mi
   expect Run {}.after_reports([1, 2, 2, 6, 1]) == :reported_again(2)
   expect Run {}.after_reports([1, 6, 6, 1]) == :never_requested(6)
   expect Run {}.after_reports([0]) == :never_reported(1)
-  expect Run { events: [:cut_off] }.after_reports([2, 0]) == :never_reported(1)
+  expect Run { events: [:cut_off(:out_of_turns)] }.after_reports([2, 0]) == :never_reported(1)
   expect Run {}.after_reports([2, 0, 1]) is none
 }

@@ -119,7 +119,7 @@ expect_end "17 checked, 3 bad"
 bad=$(grep FAIL runs.txt | cut -d : -f 1 | paste -s -d ' ' -)
 [ "$bad" = "reorder-after-wrap stall-with-full-ring everything-at-once" ] || fail "$bad failed"
 build screen
-press "wrap${enter}v"
+press "wrap$enter " v
 expect_text "step 5/5"
 expect_text "t0   #1  client submits A1"
 expect_text "t0   #2  client submits B1"
