@@ -74,6 +74,7 @@ check() {
 
 press() { timeout 60 ./screen "$@" > runs.txt || fail "the screen crashed"; }
 enter=$(printf '\r')
+tab=$(printf '\t')
 
 expect_line() { grep -qxF "$1" runs.txt || fail "no run shows \"$1\""; }
 expect_text() { grep -qF "$1" runs.txt || fail "there's no \"$1\" in $(cat runs.txt)"; }
@@ -127,3 +128,17 @@ expect_text "t0   #3  client submits C1"
 expect_text "t0   #4  client submits D1"
 expect_text "t0       run cut off: the client posted into a full ring"
 expect_text "FAIL: a rule was broken."
+
+edit_client "it tags every write as a first attempt" \
+  's/^  :post(:write(write))/  :post(:write(Write { ..write, tag: Tag { ..write.tag, attempt: 0 } }))/'
+build main
+for client in correct skips-a-byte ignores-count retries-blindly assumes-order gives-up-quietly \
+  waits-forever reports-again restarts; do
+  check --client "$client"
+done
+expect_line "short-write: FAIL: A1 is at 1000, not 1005; 1000 was written more than once"
+build screen
+press "swts${enter}v" "$tab" "$tab"
+expect_text "client: restarts"
+expect_text "client: skips-a-byte"
+[ "$(grep -c "FAIL: a rule was broken." runs.txt)" = 3 ] || fail "the screens were $(cat runs.txt)"
