@@ -28,6 +28,11 @@ pub fn Bug.misread(
   posted: [Entry],
   earlier_count: Size,
 ) -> Completion {
+  require earlier_count < posted.size  // An entry has one completion at most.
+
+  // The client may have been edited, so its entries could be anything.
+  claim never panics
+
   Completion { tag, count } = completion
   size = submitted_size(completion, posted)
   match self {

@@ -1,6 +1,7 @@
 #!/bin/sh
 # Gives a copy of src/client.stet drawn mistakes, in anything that it posts or reports, and runs it
-# on drawn scenarios. Every run has to end in a verdict, in the check and on the screen.
+# on drawn scenarios, alone and with each planted bug. Every run has to end in a verdict, in the
+# check and on the screen.
 set -eu
 project=$(cd "$(dirname "$0")/.." && pwd)
 work=$(mktemp -d)
@@ -83,6 +84,7 @@ cat > src/runs.stet <<'END'
 import random
 import extra/term_ui as ui
 import ./app { App, show }
+import ./bugs { Bug }
 import ./check
 import ./format { Request }
 import ./layout { Layout }
@@ -109,16 +111,21 @@ fn drawn_scenario(seed: Size) -> Scenario {
   Scenario { name: "seed-{seed}", summary: "", layout, script }
 }
 
+fn run(scenario: Scenario, bug: Bug?) {
+  _ = check.run([scenario], bug)
+
+  var app = App.new([scenario], bug), session = ui.Session.new((120, 40))
+  session.send_keys("\rv")
+  frame = session.render((edit provider) => with ui.View = edit provider { show(edit app) })
+  screen = frame.text()
+  if screen.count("✓") + screen.count("✗") != 4 { panic("there's no verdict in {screen}") }
+}
+
 fn main() {
   for seed in 0..200 {
     scenario = drawn_scenario(seed)
-    _ = check.run([scenario], none)
-
-    var app = App.new([scenario], none), session = ui.Session.new((120, 40))
-    session.send_keys("\rv")
-    frame = session.render((edit provider) => with ui.View = edit provider { show(edit app) })
-    screen = frame.text()
-    if screen.count("✓") + screen.count("✗") != 4 { panic("there's no verdict in {screen}") }
+    run(scenario, none)
+    for bug in Bug.all { run(scenario, bug) }
   }
 }
 END
