@@ -10,7 +10,7 @@
 3. No completion reports more bytes than were submitted.
 4. Every submission ends up completed, resubmitted or reported as abandoned. None is silently lost. Each request is reported exactly once, even an empty one, and nothing else is reported.
 5. The verdict never passes a run that broke one of those rules.
-6. Every run ends in a verdict, whatever an edited client posts or reports, so long as its own calls return. One that was cut off is a FAIL.
+6. Every run ends in a verdict, whatever an edited client posts or reports, with or without a planted bug, so long as its own calls return. One that was cut off is a FAIL.
 7. The correct client is never cut off and never gets FAIL, under any script, and so on any file that's accepted.
 8. A scenario file is run exactly as written, or refused whole.
 9. The check gives each run the verdict that the screen gives it, and exits 0 only if every scenario ran and none was bad.
@@ -31,6 +31,7 @@ Rules 1, 2 and 4 are about the correct client. A planted bug is there to break t
 - A completion for a submission that isn't in flight is ignored. One that reports more than was submitted makes the client abandon the request.
 - A timeout runs from when an entry is posted, and not while it waits for a free slot.
 - A run goes on until the ring is idle, even if the client is done. One that's cut off stops at once, and whatever is in flight gets no report.
+- If an edited client asks about a write that it never posted, the ring answers 0 bytes, and a planted bug takes that write to be empty.
 - A query that retries-blindly answers for itself is never posted, so a full ring doesn't cut that off.
 - Changing the client during a run starts that run again, or shows the new verdict if the old one was showing.
 - The screen's exit code doesn't depend on a verdict. It's 0 after a quit, 130 after Ctrl-C and 1 if there's no terminal.

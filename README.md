@@ -128,7 +128,7 @@ Serving an empty or stalled ring, and any overflow or bad index that the compile
 - That each fault strikes its own entry and does what it says, and that every completion that arrives is handed to the client.
 - Just when a faulty client is cut off, and that waits-forever isn't while its answer is still to come.
 - That an edited client which goes silent, or posts or reports forever, gets its verdict within two seconds on the library's scenarios. test/edited-clients.sh makes those edits in a copy of the client.
-- That an edited client gets a verdict, whatever it posts or reports. test/any-client.sh draws its mistakes, and the scenarios.
+- That an edited client gets a verdict, whatever it posts or reports, with or without a planted bug. test/any-client.sh draws its mistakes, and the scenarios.
 - Which breach the verdict names when a rule is broken, beyond what's said above of a bad byte.
 - That requests are first submitted in the order of their lines.
 - That a file is read exactly as written, or refused at its first mistake. Generated files are compared with a plain model of the format.

@@ -49,7 +49,7 @@ fn submitted_size(completion: Completion, posted: [Entry]) -> Size {
     if entry is :write(write) and write.tag == completion.tag { return write.bytes.size }
   }
 
-  panic("the client queries only writes that it has posted")
+  0  // An edited client may ask about a tag under which it has submitted nothing.
 }
 
 // Returns the answer that the client makes up, if it does that in place of posting this entry.
