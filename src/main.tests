@@ -390,3 +390,48 @@ test "an empty request may lie inside another" {
   Fs.write_file("inside.txt", "scenario inside\nwrite\nwrite abc at 999\nfault 2 cut 1\n")
   expect command("--check inside.txt") == Ran { lines: ["inside: PASS", "1 checked, 0 bad"] }
 }
+
+const idle = """
+  scenario on-query
+  write abcdef
+  fault 1 drop
+  fault 2 cut 1
+  scenario too-long
+  write abcdef
+  fault 1 cut 6
+  scenario just-short
+  write abcdef
+  fault 1 cut 5
+  scenario rest
+  write abcdef
+  fault 1 cut 4
+  fault 2 cut 2 delay 1
+  fault 3 drop
+  """
+
+test "the check warns of a cut that cut nothing" {
+  Fs.write_file("idle.txt", idle)
+  expect command("--check idle.txt") == Ran {
+    lines: [
+      "on-query: PASS (fault 2 cut nothing)",
+      "too-long: PASS (fault 1 cut nothing)",
+      "just-short: PASS",
+      "rest: PASS (fault 2 cut nothing) (fault 3 never struck)",
+      "4 checked, 0 bad",
+    ],
+  }
+}
+
+test "whether a cut cuts depends on what the client wrote" {
+  Fs.write_file("idle.txt", idle)
+  expect command("--check --client restarts idle.txt") == Ran {
+    exit_code: 1,
+    lines: [
+      "on-query: PASS (fault 2 cut nothing)",
+      "too-long: PASS (fault 1 cut nothing)",
+      "just-short: FAIL: A2 is at 1000, not 1005; 1000 was written more than once",
+      "rest: FAIL: A2 is at 1000, not 1004; 1000 was written more than once",
+      "4 checked, 2 bad",
+    ],
+  }
+}
