@@ -1,6 +1,8 @@
 import system { FakeStdout }
+import ./format { Completion }
 import ./layout { Layout }
 import ./library
+import ./ring { Delivery }
 
 with Stdout, Console = FakeStdout.new()
 
@@ -40,4 +42,47 @@ test "the warning follows an ABANDONED too" {
 test "in the library, just the three until-abandoned scenarios may abandon" {
   expect library.scenarios.filter(each => each.may_abandon).map(each => copy each.name)
     == ["zero-bytes-until-abandoned", "drop-until-abandoned", "stall-until-abandoned"]
+}
+
+// Small numbers, so that a cut falls on both sides of its write's size.
+type Few = Size where it <= 4
+data DrawnFault { short: Few?, delivery: Delivery, stall: u8 }
+
+fn drawn_scenario(sizes: [Few], faults: [DrawnFault]) -> Scenario {
+  script = faults.first_items(12).map(each => {
+    Fault { short: each.short, delivery: each.delivery, stall: each.stall }
+  })
+
+  payloads = sizes.first_items(6).map(size => "x".repeat(size))
+  Scenario { ..scenario(script), layout: Layout.end_to_end(payloads) }
+}
+
+fn completions_of(drawn: Scenario, bug: Bug?) -> List<Completion> {
+  Replay.new(drawn, bug).steps.filter_map(step => {
+    if step.event is :served(_, _, _, completion) { some(completion) } else { none }
+  })
+}
+
+// This goes by what the script's author cares about, and never compares a cut with a write's size.
+test "a run warns just when a fault was left over, or it would be the same without a cut" (
+  sizes: List<Few>,
+  faults: List<DrawnFault>,
+  bug: Bug?,
+) {
+  drawn = drawn_scenario(sizes, faults)
+  completions = completions_of(drawn, bug)
+  var idle = List<Text>(), left_over = List<Text>()
+  for number, fault in drawn.script {
+    if number >= completions.size {
+      if fault != Fault {} { left_over.push("(fault {number + 1} never struck)") }
+    } else if fault.short is not none {
+      var uncut = copy drawn
+      uncut.script[number].short = none
+      if completions_of(uncut, bug) == completions { idle.push("(fault {number + 1} cut nothing)") }
+    }
+  }
+
+  _ = run([drawn], bug)
+  line = printed_lines()[0]
+  expect line[line.find_or_end('(')..] == (idle.first_items(1) + left_over.first_items(1)).join(" ")
 }
