@@ -59,7 +59,12 @@ Anything else is refused before anything runs, with exit code 2. Standard error 
 
 After the name comes `PASS`, `ABANDONED`, `ABANDONED, not allowed` if the scenario has no may-abandon, or `FAIL: ` and the verdict's breaches. A run is bad if it's FAIL, or ABANDONED and not allowed. The exit code is 0 if none is bad, and otherwise 1.
 
-If an entry with a fault was never served, the line ends in ` (fault N never struck)`, for the lowest such N. That's only a warning.
+The line ends in either or both of these warnings, in this order, each for the lowest such N. They change no verdict, count or exit code.
+
+| Warning | When |
+|-|-|
+| ` (fault N cut nothing)` | Its entry was served, but its `cut BYTES` met a query or a write of at most BYTES bytes. The fault's other effects still struck |
+| ` (fault N never struck)` | Its entry was never served |
 
 ## The ring and the client
 The ring has four slots, and serves one entry a tick, in order. An entry is a *write*, or a *query* that asks for a write's completion again. A script's nth fault goes to the nth entry. It can cut a write short, drop, delay or reorder the completion, and stall the ring afterward.

@@ -4,7 +4,6 @@ import ./bugs { Bug }
 import ./library { Scenario }
 import ./narration
 import ./replay { Replay }
-import ./ring { Fault }
 import ./rules
 import ./verdict { Rule }
 
@@ -55,22 +54,5 @@ fn describe(finished: Replay) -> Text {
     }
   }
 
-  unstruck = first_unstruck(finished.scenario.script, ring_after(finished.steps).head)
-  warning = if unstruck is some(number) { " (fault {number + 1} never struck)" } else { "" }
-  "{finished.scenario.name}: {words}{warning}"
-}
-
-// Returns the first entry with a fault that was never served. The ring serves entries in order.
-fn first_unstruck(script: [Fault], served_count: Size) -> Size? {
-  claim if result is some(number) {
-    served_count <= number < script.size and script[number] != Fault {}
-  }
-
-  claim every number in served_count..(result else script.size) { script[number] == Fault {} }
-
-  for number in served_count..script.size {
-    if script[number] != Fault {} { return number }
-  }
-
-  none
+  "{finished.scenario.name}: {words}{narration.describe_warnings(finished.warnings)}"
 }

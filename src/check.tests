@@ -2,7 +2,7 @@ import system { FakeStdout }
 import ./format { Completion }
 import ./layout { Layout }
 import ./library
-import ./ring { Delivery }
+import ./ring { Delivery, Fault }
 
 with Stdout, Console = FakeStdout.new()
 

@@ -267,7 +267,8 @@ test "the longest script that a file allows is run to its end" {
   faults = List.filled_by(255, index => "fault {index + 1} cut 1 stall 7\n").join("")
   Fs.write_file("slow.txt", "scenario slow\n" + "write abcdefghijklmn\n".repeat(9) + faults)
   expect screen_after("slow.txt", "\rv").contains("step 1005/1005")
-  expect command("--check slow.txt") == Ran { lines: ["slow: PASS", "1 checked, 0 bad"] }
+  expect command("--check slow.txt")
+    == Ran { lines: ["slow: PASS (fault 6 cut nothing)", "1 checked, 0 bad"] }
 }
 
 test "the check's line says what the screen's verdict does" {

@@ -3,6 +3,7 @@ import ./bench { Event }
 import ./format { request_name }
 import ./ring { Fault }
 import ./verdict { Breach, Verdict }
+import ./warnings { Warnings }
 
 fn byte_count(count: Size) -> Text { count.with_noun("byte", "bytes") }
 
@@ -55,6 +56,14 @@ pub fn describe_verdict(judged: Verdict) -> Text {
     }
     :failed => "FAIL: a rule was broken."
   }
+}
+
+// Each warning has a space before it, and there may be none.
+pub fn describe_warnings(found: Warnings) -> Text {
+  var words = ""
+  if found.cut_nothing is some(number) { words.add(" (fault {number + 1} cut nothing)") }
+  if found.never_struck is some(number) { words.add(" (fault {number + 1} never struck)") }
+  words
 }
 
 pub fn describe_breach(breach: Breach) -> Text {

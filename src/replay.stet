@@ -6,6 +6,7 @@ import ./library { Scenario }
 import ./ring { Ring }
 import ./rules
 import ./verdict { Verdict }
+import ./warnings { Warnings }
 
 pub type Replay {
   pub readonly scenario: Scenario,
@@ -13,6 +14,7 @@ pub type Replay {
   pub readonly requests: List<Request>,
   pub readonly steps: List<Step>,
   pub readonly verdict: Verdict,
+  pub readonly warnings: Warnings,
   // How many steps are shown.
   pub readonly position: Size = 0,
   pub readonly is_playing: Bool = false,
@@ -43,7 +45,8 @@ pub fn Replay.new(take scenario: Scenario, bug: Bug?) -> Replay {
   requests = scenario.layout.requests
   steps = bench.run(requests, scenario.script, bug)
   judged = verdict.judge(requests, steps.map(step => step.event), ring_after(steps).storage)
-  Replay { scenario, bug, requests, steps, verdict: judged }
+  warnings = Warnings.new(scenario.script, ring_after(steps))
+  Replay { scenario, bug, requests, steps, verdict: judged, warnings }
 }
 
 // Pauses, and goes no further than either end of the run.
