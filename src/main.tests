@@ -4,6 +4,7 @@ import system { FakeDisk, FakeEnv, FakeLog, FakeStdin, FakeStdout }
 import unix { FakeStderr, FakeTerminal }
 import extra/tui
 import ./scenario_file
+import ./verdict { Rule }
 
 with Env = FakeEnv.new(),
   Fs, Disk, FileInfo, FileControl = FakeDisk.new(),
@@ -435,4 +436,36 @@ test "whether a cut cuts depends on what the client wrote" {
       "4 checked, 2 bad",
     ],
   }
+}
+
+// The Verdict panel's title, or "" if it isn't on the screen.
+fn verdict_title(screen: Str) -> Text {
+  top = screen.lines().first_where(row => row.starts_with("╭ Verdict")) else return ""
+  top.trim_prefix("╭ ").cut_text(" ─").0
+}
+
+test "the screen warns of a fault that never struck" {
+  Fs.write_file("late.txt", "scenario late\nwrite abcdef\nfault 2 cut 1\n")
+  screen = screen_after("--client restarts late.txt", "\rv")
+  expect verdict_title(screen) == "Verdict (fault 2 never struck)" and screen.contains("PASS:")
+}
+
+test "the screen's warnings are those of the client that's showing" {
+  Fs.write_file("idle.txt", idle)
+  (keys, title, headline) = each(
+    ("rest\rv", "Verdict (fault 2 cut nothing) (fault 3 never struck)", "PASS:"),
+    ("rest\rv\t", "Verdict", "FAIL:"),
+  )
+
+  screen = screen_after("idle.txt", keys)
+  expect verdict_title(screen) == title and screen.contains(headline)
+}
+
+test "both warnings and the whole verdict fit below nine requests" {
+  faults = "fault 9 delay 9 stall 10\nfault 10 cut 14 drop stall 12\nfault 255 drop\n"
+  Fs.write_file("nine.txt", "scenario nine\n" + "write abcdefghijklmn\n".repeat(9) + faults)
+  screen = screen_after("nine.txt", "\rv")
+  expect verdict_title(screen) == "Verdict (fault 10 cut nothing) (fault 255 never struck)"
+  expect screen.contains("PASS: storage holds exactly the bytes that were asked for.")
+  expect Rule.all.all(rule => screen.contains("✓ {rule.words}"))
 }
