@@ -272,10 +272,14 @@ test "the longest script that a file allows is run to its end" {
     == Ran { lines: ["slow: PASS (fault 6 cut nothing)", "1 checked, 0 bad"] }
 }
 
-test "the check's line says what the screen's verdict does" {
-  client = each(["correct"] + Bug.all.map(bug => bug.title))
-  index = each(0..library.scenarios.size)
-  screen = screen_after("--client {client}", "\x1b[B".repeat(index) + "\rv")
+// The Verdict panel's title, or "" if it isn't on the screen.
+fn verdict_title(screen: Str) -> Text {
+  top = screen.lines().first_where(row => row.starts_with("╭ Verdict")) else return ""
+  top.trim_prefix("╭ ").cut_text(" ─").0
+}
+
+// What the check should say of the run that's on the screen, apart from ", not allowed".
+fn words_for(screen: Str) -> Text {
   outcome = ["PASS", "ABANDONED", "FAIL"].filter(word => screen.contains("{word}: ")).join("")
   breaches = screen.lines().filter(row => row.contains("✗")).map(row => {
     words = row.cut(':').1 else panic("{row} has no breach")
@@ -283,10 +287,35 @@ test "the check's line says what the screen's verdict does" {
   })
 
   verdict = if breaches.is_empty() { outcome } else { "{outcome}: {breaches.join("; ")}" }
-  line = command("--check --client {client}").lines[index]
-    .cut_text(" (fault").0
-    .trim_suffix(", not allowed")
-  expect line == "{library.scenarios[index].name}: {verdict}"
+  verdict + verdict_title(screen).trim_prefix("Verdict")
+}
+
+test "the check's line says what the screen's verdict does" {
+  client = each(["correct"] + Bug.all.map(bug => bug.title))
+  index = each(0..library.scenarios.size)
+  screen = screen_after("--client {client}", "\x1b[B".repeat(index) + "\rv")
+  line = command("--check --client {client}").lines[index].replace(", not allowed", "")
+  expect line == "{library.scenarios[index].name}: {words_for(screen)}"
+}
+
+type Few = Size where it <= 4
+
+test "the check and the screen agree on a drawn file" (
+  sizes: [Few; 2],
+  faults: List<(Few?, Bool)>,
+  bug: Bug?,
+) {
+  var text = "scenario drawn\n" + sizes.map(size => "write {"x".repeat(size)}\n").join("")
+  for index, (limit, is_dropped) in faults.first_items(12) {
+    effects = (limit.map(bytes => " cut {bytes}") else "") + if is_dropped { " drop" } else { "" }
+    if not effects.is_empty() { text.add("fault {index + 1}{effects}\n") }
+  }
+
+  Fs.write_file("drawn.txt", text)
+  arguments = "--client {bug?.title else "correct"} drawn.txt"
+  screen = screen_after(arguments, "\rv")
+  line = command("--check {arguments}").lines[0].replace(", not allowed", "")
+  expect line == "drawn: {words_for(screen)}"
 }
 
 const page = """
@@ -436,12 +465,6 @@ test "whether a cut cuts depends on what the client wrote" {
       "4 checked, 2 bad",
     ],
   }
-}
-
-// The Verdict panel's title, or "" if it isn't on the screen.
-fn verdict_title(screen: Str) -> Text {
-  top = screen.lines().first_where(row => row.starts_with("╭ Verdict")) else return ""
-  top.trim_prefix("╭ ").cut_text(" ─").0
 }
 
 test "the screen warns of a fault that never struck" {
