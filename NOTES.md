@@ -17,7 +17,7 @@
 10. At 80 by 24, every accepted scenario shows its whole verdict, and the picker shows all its requests.
 11. A request's first write goes to the offset that its file gives it.
 12. Every file that was accepted before a `write` could give an offset runs just as it did.
-13. A run warns just when a fault never struck or a `cut` cut nothing.
+13. A run warns just when a fault never struck or a `cut` cut nothing, and the screen and the check give the same warnings.
 
 Rules 1, 2 and 4 are about the correct client. A planted bug is there to break them, and rule 5 covers that.
 

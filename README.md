@@ -66,6 +66,8 @@ The line ends in either or both of these warnings, in this order, each for the l
 | ` (fault N cut nothing)` | Its entry was served, but its `cut BYTES` met a query or a write of at most BYTES bytes. The fault's other effects still struck |
 | ` (fault N never struck)` | Its entry was never served |
 
+On the screen, the Verdict panel's title has the same warnings, as in "Verdict (fault 2 never struck)".
+
 ## The ring and the client
 The ring has four slots, and serves one entry a tick, in order. An entry is a *write*, or a *query* that asks for a write's completion again. A script's nth fault goes to the nth entry. It can cut a write short, drop, delay or reorder the completion, and stall the ring afterward.
 

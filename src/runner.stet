@@ -7,6 +7,7 @@ import ./panels
 import ./replay { Replay }
 import ./ring { Fault }
 import ./verdict { Outcome, Rule, Verdict }
+import ./warnings { Warnings }
 
 const play_period = 500ms
 
@@ -20,7 +21,7 @@ pub fn show(edit replay: Replay) {
   ui.with_size((_, rows) => {
     panels.show(replay, max_rows: rows - rows_below_panels)
     log(replay)
-    if replay.is_at_end() { verdict_panel(replay.verdict) }
+    if replay.is_at_end() { verdict_panel(replay.verdict, replay.warnings) }
   })
 }
 
@@ -95,9 +96,10 @@ table outcome_style(outcome: Outcome) -> Style {
   :failed    => Style { color: :red, bold: true }
 }
 
-fn verdict_panel(judged: Verdict) {
+fn verdict_panel(judged: Verdict, warnings: Warnings) {
   style = outcome_style(judged.outcome())
-  ui.panel("Verdict", padding: (1, 0), border_style: style, () => {
+  title = "Verdict{narration.describe_warnings(warnings)}"
+  ui.panel(title, padding: (1, 0), border_style: style, () => {
     ui.text(narration.describe_verdict(judged), style: style)
     for rule in Rule.all {
       match judged.breach_of(rule) {
