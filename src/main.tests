@@ -75,7 +75,9 @@ test "the check runs the library in the picker's order" {
 
 test "the check runs the client that's named" {
   ran = command("--check --client waits-forever")
-  expect ran.lines.has("drop-completion: FAIL: A1 was silently lost")
+  expect ran.lines.has(
+    "drop-completion: FAIL: run cut off: the client never finished; A1 was silently lost"
+  )
   expect ran.lines.has("delay-past-resubmit: PASS (fault 3 never struck)")
   expect ran.lines.has("stall-until-abandoned: PASS")
   expect ran.lines.last() == "17 checked, 5 bad" and ran.exit_code == 1
@@ -143,7 +145,8 @@ test "the check runs a file, and not the library" {
   }
 
   expect command("--check --client waits-forever torn.txt").lines[0]
-    == "torn-journal: FAIL: 1006 was never written; A1 was silently lost (fault 4 never struck)"
+    == "torn-journal: FAIL: run cut off: the client never finished; 1006 was never written; "
+      + "A1 was silently lost (fault 4 never struck)"
 }
 
 test "the check runs several files in order, and heeds may-abandon" {

@@ -113,9 +113,18 @@ check
 expect_line "short-write: ABANDONED, not allowed"
 expect_end "17 checked, 12 bad"
 
+edit_client "it's too patient" 's/^pub const timeout_ticks = 8/pub const timeout_ticks = 100/'
+build main
+check
+expect_line "short-write-then-drop: FAIL: run cut off: the client never finished; \
+1006 was never written; A1 was silently lost"
+expect_end "17 checked, 2 bad"
+
 edit_client "it posts into a full ring" '/if not has_room { return none }/d'
 build main
 check
+expect_line "reorder-after-wrap: FAIL: run cut off: the client posted into a full ring; \
+1000 was never written; A1 was silently lost (fault 5 never struck)"
 expect_end "17 checked, 3 bad"
 bad=$(grep FAIL runs.txt | cut -d : -f 1 | paste -s -d ' ' -)
 [ "$bad" = "reorder-after-wrap stall-with-full-ring everything-at-once" ] || fail "$bad failed"
