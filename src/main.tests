@@ -289,7 +289,13 @@ fn words_for(screen: Str) -> Text {
     words.trim_suffix("│").trim()
   })
 
-  verdict = if breaches.is_empty() { outcome } else { "{outcome}: {breaches.join("; ")}" }
+  cutoffs = screen.lines().filter_map(row => {
+    words = try row.cut_text("run cut off: ").1
+    "run cut off: {words.cut_text("  ").0}"
+  })
+
+  reasons = cutoffs + breaches.map(words => copy words)
+  verdict = if reasons.is_empty() { outcome } else { "{outcome}: {reasons.join("; ")}" }
   verdict + verdict_title(screen).trim_prefix("Verdict")
 }
 

@@ -1,7 +1,7 @@
 #!/bin/sh
 # Gives a copy of src/client.stet drawn mistakes, in anything that it posts or reports, and runs it
 # on drawn scenarios, alone and with each planted bug. Every run has to end in a verdict, in the
-# check and on the screen.
+# check and on the screen, and the two have to give the same cut-off and warnings.
 set -eu
 project=$(cd "$(dirname "$0")/.." && pwd)
 work=$(mktemp -d)
@@ -111,29 +111,35 @@ fn drawn_scenario(seed: Size) -> Scenario {
   Scenario { name: "seed-{seed}", summary: "", layout, script }
 }
 
-fn run(scenario: Scenario, bug: Bug?) {
-  _ = check.run([scenario], bug)
-
+fn last_screen(scenario: Scenario, bug: Bug?) -> Text {
   var app = App.new([scenario], bug), session = ui.Session.new((120, 40))
   session.send_keys("\rv")
   frame = session.render((edit provider) => with ui.View = edit provider { show(edit app) })
   screen = frame.text()
   if screen.count("✓") + screen.count("✗") != 4 { panic("there's no verdict in {screen}") }
+  screen
 }
 
 fn main() {
+  is_check = Env.args().any(word => word == "check")
   for seed in 0..200 {
     scenario = drawn_scenario(seed)
-    run(scenario, none)
-    for bug in Bug.all { run(scenario, bug) }
+    for bug in [none] + Bug.all.map(each => some(each)) {
+      if is_check { _ = check.run([scenario], bug) } else { Console.print(last_screen(scenario, bug)) }
+    }
   }
 }
 END
 
 stet build src/runs.stet --dev -o runs > build.log 2>&1 || fail "$(cat build.log)"
-timeout 120 ./runs > runs.txt || fail "a run had no verdict, after $(tail -n 2 runs.txt)"
+for place in check screen; do
+  timeout 120 ./runs $place > $place.txt || fail "no verdict came after $(tail -n 40 $place.txt)"
+  grep -oE 'seed-[0-9]+|run cut off:( [a-z]+)+|\(fault [a-z0-9 ]+\)' $place.txt > $place.said
+done
+
+diff check.said screen.said > diff.txt || fail "the check and the screen differ: $(head diff.txt)"
 
 # Otherwise the mistakes would be too few, or too many, to show much.
-for words in ": PASS" ": ABANDONED" ": FAIL"; do
-  grep -qF "$words" runs.txt || fail "no run shows \"$words\""
+for words in ": PASS" ": ABANDONED" "never finished;" "full ring;" "cut nothing" "never struck"; do
+  grep -qF "$words" check.txt || fail "no run shows \"$words\""
 done
