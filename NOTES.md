@@ -18,6 +18,7 @@
 11. A request's first write goes to the offset that its file gives it.
 12. Every file that was accepted before a `write` could give an offset runs just as it did.
 13. A run warns just when a fault never struck or a `cut` cut nothing, and the screen and the check give the same warnings.
+14. The check's line says that a run was cut off just when it was.
 
 Rules 1, 2 and 4 are about the correct client. A planted bug is there to break them, and rule 5 covers that.
 

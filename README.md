@@ -59,6 +59,10 @@ Anything else is refused before anything runs, with exit code 2. Standard error 
 
 After the name comes `PASS`, `ABANDONED`, `ABANDONED, not allowed` if the scenario has no may-abandon, or `FAIL: ` and the verdict's breaches. A run is bad if it's FAIL, or ABANDONED and not allowed. The exit code is 0 if none is bad, and otherwise 1.
 
+If a run was cut off, its last step's words come before the breaches, which may be there only because the client was stopped:
+
+    drop-completion: FAIL: run cut off: the client never finished; A1 was silently lost
+
 The line ends in either or both of these warnings, in this order, each for the lowest such N. They change no verdict, count or exit code.
 
 | Warning | When |
@@ -102,7 +106,7 @@ The proofs cover every script, and any requests that don't share a byte. No scen
 - The client acts on every completion that it's handed for a submission that it's waiting on. It gives up only when its count of queries or of empty completions is at the limit, or a completion reports too many bytes.
 
 **Any run,** even with a planted bug:
-- It ends, and so does working out its verdict. Either its last step says that it was cut off, or the ring has served every entry.
+- It ends, and so does working out its verdict. Either its last step says that it was cut off, or it wasn't cut off and the ring has served every entry.
 - A request's first write holds all of it, and goes to its own offset.
 - The ring stores just the bytes that it reports, and no completion reports more bytes than its submission held. A query's answer is the count that its write stored, so long as the client asks only about writes that it has posted.
 - The steps have every entry that was posted, and account for every byte that was stored. That they have every completion, and every report by a faulty client, is only tested.
@@ -139,7 +143,7 @@ Serving an empty or stalled ring, and any overflow or bad index that the compile
 - Which breach the verdict names when a rule is broken, beyond what's said above of a bad byte.
 - That requests are first submitted in the order of their lines.
 - That a file is read exactly as written, or refused at its first mistake. Generated files are compared with a plain model of the format.
-- The check's lines and warnings, and that they say what the screen does. test/edited-clients.sh also checks a client that gives up on every short write.
+- Which faults get a warning, and that the check's lines and warnings say what the screen does, including that a run was cut off. test/edited-clients.sh also checks a client that gives up on every short write.
 - That every request and the whole verdict fit at 80 by 24, and that a run of 255 faults opens within two seconds.
 - That no run panics.
 - The search, the planted bugs and the screens, including the verdict's words.

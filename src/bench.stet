@@ -77,6 +77,9 @@ pub fn run(requests: [Request], script: [Fault], bug: Bug? = none) -> List<Step>
   claim result.last()?.event is some(:cut_off(_))
     or ring_after(result).is_idle() and ring_after(result).head == ring_after(result).posted.size
 
+  // So the last step is enough to tell whether the run was cut off.
+  claim rules.was_cut_off(events_of(result)) == (result.last()?.event is some(:cut_off(_)))
+
   // Not even a planted bug moves a request's first write.
   claim every entry in ring_after(result).posted { rules.starts_as_asked(entry, requests) }
 

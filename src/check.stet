@@ -50,7 +50,12 @@ fn describe(finished: Replay) -> Text {
     :abandoned => if is_bad(finished) { "ABANDONED, not allowed" } else { "ABANDONED" }
     :failed => {
       breaches = Rule.all.filter_map(rule => finished.verdict.breach_of(rule))
-      "FAIL: " + breaches.map(breach => narration.describe_breach(breach)).join("; ")
+      var reasons = breaches.map(breach => narration.describe_breach(breach))
+      if finished.steps.last() is some(last) and last.event is :cut_off(_) {
+        reasons.insert(0, narration.describe_event(last.event))
+      }
+
+      "FAIL: " + reasons.join("; ")
     }
   }
 

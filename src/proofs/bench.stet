@@ -5,6 +5,7 @@ spec fn Bench.is_sound(self, client: Client) -> Bool {
   events = events_of(@steps)
   is_recorded(@steps, @ring)
     and rules.keeps_counts(events)
+    and not rules.was_cut_off(events)
     and (every entry in @ring.posted { rules.starts_as_asked(entry, client.requests) })
     and if @bug is none {
       agree(client, @ring)
@@ -13,7 +14,6 @@ spec fn Bench.is_sound(self, client: Client) -> Bool {
         and bytes_are_right(@steps, @ring, client.requests)
         and reports_are_right(events, client)
         and nothing_is_lost(events, client)
-        and not rules.was_cut_off(events)
     }
 }
 
@@ -21,6 +21,7 @@ spec fn Bench.is_sound(self, client: Client) -> Bool {
 proof fn sound_by_parts(bench: Bench, client: Client) {
   require is_recorded(bench.steps, bench.ring)
   require rules.keeps_counts(events_of(bench.steps))
+  require not rules.was_cut_off(events_of(bench.steps))
   require every entry in bench.ring.posted { rules.starts_as_asked(entry, client.requests) }
   require if bench.bug is none { agree(client, bench.ring) }
   require if bench.bug is none { rules.keeps_offsets(client.requests, events_of(bench.steps)) }
@@ -31,7 +32,6 @@ proof fn sound_by_parts(bench: Bench, client: Client) {
   require if bench.bug is none { bytes_are_right(bench.steps, bench.ring, client.requests) }
   require if bench.bug is none { reports_are_right(events_of(bench.steps), client) }
   require if bench.bug is none { nothing_is_lost(events_of(bench.steps), client) }
-  require if bench.bug is none { not rules.was_cut_off(events_of(bench.steps)) }
   claim bench.is_sound(client)
 }
 
