@@ -1,8 +1,7 @@
 # Notes
 
 ## Open questions
-- Should a scenario be able to overwrite its own bytes, as a trace from production may? The ticket on offsets doesn't say. For now, two requests that share a byte are refused, since the correct client would store that byte twice and get FAIL, against rules 2 and 7.
-- Should a stray byte that's below or above all the requests be named when it's the lowest bad byte? For now it's named only if no other byte is bad, and then it's the earliest written, since rule 12 keeps the verdicts of older files. Only an edited client can write one.
+None.
 
 ## Rules that must always hold
 1. A resubmission starts at the original offset plus the bytes already completed, never earlier and never later.
@@ -27,6 +26,7 @@ Rules 1, 2 and 4 are about the correct client. A planted bug is there to break t
 - Each step keeps a copy of the ring, so a scenario in the source that's far beyond a file's limits takes a lot of memory: about 375 MB for eight 4 KB requests with 32 short writes. It's judged correctly, but its panels are cut off and don't scroll.
 - The library's requests lie end to end from offset 1000.
 - A request with no offset of its own may begin past 9000.
+- A stray byte that's below or above all the requests is named only if no other byte is bad, and then it's the earliest written. Only an edited client can write one.
 - Requests may touch. An empty one has no bytes, so it may lie inside another.
 - Writing a byte again is a duplicate, even if the value is the same.
 - A reordered completion waits until another has been reaped. If several are waiting, they come out last first.
