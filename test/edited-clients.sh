@@ -138,6 +138,16 @@ expect_text "t0   #4  client submits D1"
 expect_text "t0       run cut off: the client posted into a full ring"
 expect_text "FAIL: a rule was broken."
 
+# A query that retries-blindly answers for itself is never posted, so it needs no room.
+edit_client "only its writes wait for room" \
+  's/if not has_room {/if not has_room and @pending.any(each => each.deadline is none) {/'
+build main
+printf 'scenario x\nwrite a\nwrite b\nwrite c\nwrite d\nwrite e\nfault 1 stall 12\n' > stall.txt
+./main --check stall.txt > runs.txt || true
+expect_text "x: FAIL: run cut off: the client posted into a full ring; "
+./main --check stall.txt --client retries-blindly > runs.txt || true
+expect_line "x: FAIL: B2 is at 1001, not 1002; 1001 was written more than once"
+
 edit_client "it tags every write as a first attempt" \
   's/^  :post(:write(write))/  :post(:write(Write { ..write, tag: Tag { ..write.tag, attempt: 0 } }))/'
 build main
