@@ -14,7 +14,7 @@ fail() { echo "$1" >&2; exit 1; }
 sed '/^import .\/rules/i\
 import ./mistakes { Mistakes }
      s/^pub unique type Client {/& mistakes: Mistakes,/
-     s/^  Client { pending, requests:/  Client { mistakes: Mistakes.new(requests), pending, requests:/
+     s/^  Client { pending, requests:/  Client { mistakes: Mistakes(requests), pending, requests:/
      s/^pub fn Client.poll(/fn Client.poll_rightly(/
      s/^pub fn Client.receive(/fn Client.receive_rightly(/' \
   "$project/src/client.stet" > src/client.stet
@@ -125,7 +125,11 @@ fn main() {
   for seed in 0..200 {
     scenario = drawn_scenario(seed)
     for bug in [none] + Bug.all.map(each => some(each)) {
-      if is_check { _ = check.run([scenario], bug) } else { Console.print(last_screen(scenario, bug)) }
+      if is_check {
+        _ = check.run([scenario], bug)
+      } else {
+        Console.print(last_screen(scenario, bug))
+      }
     }
   }
 }

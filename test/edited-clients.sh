@@ -149,7 +149,7 @@ expect_text "x: FAIL: run cut off: the client posted into a full ring; "
 expect_line "x: FAIL: B2 is at 1001, not 1002; 1001 was written more than once"
 
 edit_client "it tags every write as a first attempt" \
-  's/^  :post(:write(write))/  :post(:write(Write { ..write, tag: Tag { ..write.tag, attempt: 0 } }))/'
+  's/^  :post(:write(write/  :post(:write(Write { ..write, tag: Tag { ..write.tag, attempt: 0 } }/'
 build main
 for client in correct skips-a-byte ignores-count retries-blindly assumes-order gives-up-quietly \
   waits-forever reports-again restarts; do
