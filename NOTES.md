@@ -1,7 +1,7 @@
 # Notes
 
 ## Open questions
-None.
+- Does rule 6 have to hold however much an edited client posts or reports? Each step keeps a copy of the ring, so a client that floods it can run out of memory before its verdict. One that posts forever takes about 335 MB on the largest file. If it also pads each write to 4 KB, it takes about 870 MB for two requests, and that grows with the square of their number. For now that's a stated limit. To lift it, the screen would have to rebuild the ring from the steps.
 
 ## Rules that must always hold
 1. A resubmission starts at the original offset plus the bytes already completed, never earlier and never later.

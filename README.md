@@ -83,6 +83,8 @@ An abandoned request may hold just a first part of its bytes. **An abandoned wri
 
 **A run is also cut off if the client posts into a full ring.** That entry never reaches the ring, and the last step reads "run cut off: the client posted into a full ring". The verdict is FAIL, judged in the same way.
 
+Each step keeps a copy of the ring, so an edited client that floods it with large writes, or with tens of thousands of reports, can take gigabytes of memory before it's cut off.
+
 The verdict is PASS, FAIL with one breach of each broken rule, or ABANDONED if no rule was broken but the client gave up on a request. The breach is the earliest, except that a bad byte is the one with the lowest offset, in any request or in a gap between two.
 
 "Every submission is accounted for" also requires exactly one report for each request, even an empty one, and none for anything else. Its line names the first of these that applies: a submission that was silently lost, the earliest report too many, the first request with no report, and a client that never finished.
