@@ -63,7 +63,7 @@ If a run was cut off, its last step's words come before the breaches, which may 
 
     drop-completion: FAIL: run cut off: the client never finished; A1 was silently lost
 
-The line ends in either or both of these warnings, in this order, each for the lowest such N. They change no verdict, count or exit code.
+The line may end in either or both of these warnings, in this order, each for the lowest such N. They change no verdict, count or exit code.
 
 | Warning | When |
 |-|-|
