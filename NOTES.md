@@ -1,23 +1,16 @@
 # Notes
 
-## Open questions
-- Does rule 6 have to hold however much an edited client posts or reports? Each step keeps a copy of the ring, so a client that floods it can run out of memory before its verdict. One that posts forever takes about 335 MB on the largest file. If it also pads each write to 4 KB, it takes about 870 MB for two requests, and that grows with the square of their number. For now that's a stated limit. To lift it, the screen would have to rebuild the ring from the steps.
-
 ## Rules that must always hold
 1. A resubmission starts at the original offset plus the bytes already completed, never earlier and never later.
 2. No byte is stored twice or skipped, and a request that's reported completed has exactly its bytes in storage, from that moment on.
 3. No completion reports more bytes than were submitted.
 4. Every submission ends up completed, resubmitted or reported as abandoned. None is silently lost. Each request is reported exactly once, even an empty one, and nothing else is reported.
 5. The verdict never passes a run that broke one of those rules.
-6. Every run ends in a verdict, whatever an edited client posts or reports, with or without a planted bug, so long as its own calls return. One that was cut off is a FAIL.
+6. Every run ends in a verdict, whatever an edited client posts or reports, with or without a planted bug, so long as its own calls return. One that was cut off is a FAIL. The one exception is a client that floods the ring, which may run out of memory first.
 7. The correct client is never cut off and never gets FAIL, under any script, and so on any file that's accepted.
-8. A scenario file is run exactly as written, or refused whole.
-9. The check gives each run the verdict that the screen gives it, and exits 0 only if every scenario ran and none was bad.
+8. A scenario file is run exactly as written, or refused whole. So a request's first write goes to the offset that its file gives it, even with a planted bug.
+9. The check and the screen say the same of each run: its verdict, that it was cut off just when it was, and a warning just when a fault never struck or a `cut` cut nothing. The check exits 0 only if every scenario ran and none was bad.
 10. At 80 by 24, every accepted scenario shows its whole verdict, and the picker shows all its requests.
-11. A request's first write goes to the offset that its file gives it.
-12. Every file that was accepted before a `write` could give an offset runs just as it did.
-13. A run warns just when a fault never struck or a `cut` cut nothing, and the screen and the check give the same warnings.
-14. The check's line says that a run was cut off just when it was.
 
 Rules 1, 2 and 4 are about the correct client. A planted bug is there to break them, and rule 5 covers that.
 

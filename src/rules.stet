@@ -33,7 +33,7 @@ pub spec fn bytes_served(events: [Event], request: Int) -> Int {
   })
 }
 
-// Rule 11: a request's first write is all of it, at its own offset.
+// Part of rule 8: a request's first write is all of it, at its own offset.
 pub spec fn starts_as_asked(entry: Entry, requests: [Request]) -> Bool {
   if entry is :write(write) and write.tag.attempt == 0 {
     number = write.tag.request
