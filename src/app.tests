@@ -13,6 +13,7 @@ const right = "\x1b[C"
 const home = "\x1b[H"
 const end = "\x1b[F"
 const page_up = "\x1b[5~"
+const page_down = "\x1b[6~"
 const escape = "\x1b"
 
 type User { app: App = App.new([], none), session: ui.Session = ui.Session.new((80, 24)) }
@@ -156,6 +157,13 @@ test "the log scrolls back, and a step returns to its end" {
   expect not user.press(left).contains("client submits A1")
 }
 
+test "Page Down undoes Page Up at a verdict" {
+  var user = User {}
+  last = user.press("everything\rv")
+  expect user.press(page_up) != last
+  expect user.press(page_down) == last
+}
+
 test "Escape goes back to the same search, and q quits only from a run" {
   var user = User {}
   _ = user.press("query\r")
@@ -252,6 +260,15 @@ test "p plays the run up to its verdict, and p or a step pauses it" {
   last = user.wait(20)
   expect last.contains("PASS") and last.contains("p play")
   expect user.press("p").contains("step 0/11") and user.wait(1).contains("step 1/11")
+}
+
+test "Tab while a run is playing shows the next client's start, paused" {
+  var user = User {}
+  _ = user.press("swts\rp")
+  expect user.wait(2).contains("step 2/11")
+  screen = user.press("\t")
+  expect screen.contains("client: restarts") and screen.contains("step 0/")
+  expect screen.contains("p play") and user.wait(3) == screen
 }
 
 fn user_of(scenario: Scenario, bug: Bug? = none) -> User { User { app: App.new([scenario], bug) } }

@@ -5,8 +5,10 @@ import ./ring { Delivery }
 import ./storage { Storage }
 import ./verdict
 
-fn story(script: [Fault]) -> Text {
-  steps = run([Request { offset: 100, bytes: "abcdefgh".bytes }], script)
+const one_request = [Request { offset: 100, bytes: "abcdefgh".bytes }]
+
+fn story(script: [Fault], requests: [Request] = one_request) -> Text {
+  steps = run(requests, script)
   steps.map(step => "{step.tick} {narration.describe_event(step.event)}").join("\n")
 }
 
@@ -30,6 +32,53 @@ test "a completion that comes after its query's answer is ignored" {
     20 completion for A1: 8 bytes
     20 client ignores it, since A1 isn't in flight
     """)
+}
+
+test "a completion that's due as its timeout ends comes after the query" {
+  requests = requests_for(["abcdef"])
+  just_in_time = [Fault { short: 2, delivery: :delayed(7) }]
+  expect story(just_in_time, requests) == """
+    0 client submits A1: 6 bytes at 1000
+    0 ring stores 2 of A1's 6 bytes [cut to 2 bytes, delay 7]
+    7 completion for A1: 2 bytes
+    8 client resubmits A2: 4 bytes at 1002
+    8 ring stores 4 of A2's 4 bytes
+    8 completion for A2: 4 bytes
+    8 client reports A completed
+    """
+
+  just_late = [Fault { short: 2, delivery: :delayed(8) }]
+  expect story(just_late, requests) == """
+    0 client submits A1: 6 bytes at 1000
+    0 ring stores 2 of A1's 6 bytes [cut to 2 bytes, delay 8]
+    8 client times out and queries A1
+    8 ring answers that A1 stored 2 bytes
+    8 completion for A1: 2 bytes
+    8 completion for A1: 2 bytes
+    8 client ignores it, since A1 isn't in flight
+    9 client resubmits A2: 4 bytes at 1002
+    9 ring stores 4 of A2's 4 bytes
+    9 completion for A2: 4 bytes
+    9 client reports A completed
+    """
+
+  expect outcome(requests, just_in_time) == :passed and outcome(requests, just_late) == :passed
+}
+
+test "the client doesn't give up while a full ring holds back its last query" {
+  requests = requests_for(["abc", "def"])
+  script = [Fault { delivery: :dropped, stall: 255 }]
+  lines = story(script, requests).lines().map(line => copy line)
+  expect lines.filter(line => line.contains("queries") or line.contains("reports")) == [
+    "8 client times out and queries A1",
+    "8 client times out and queries B1",
+    "16 client times out and queries A1",
+    "256 client reports B completed",
+    "257 client times out and queries A1",
+    "257 client reports A completed",
+  ]
+
+  expect lines.size == 22 and outcome(requests, script) == :passed
 }
 
 test "a write that's abandoned during a stall is still served" {

@@ -99,9 +99,10 @@ test "the screen starts with the client that's named" {
   expect main() == 0 and last_screen().contains("Client: {bug.title}.")
 }
 
-test "any other client is refused, with the nine names" {
-  ran = command(each("--check ", "") + "--client " + each("nobody", "skips_a_byte", "Correct"))
-  expect ran.exit_code == 2 and ran.lines.is_empty()
+test "any other client is refused, with the nine names, before any file is read" {
+  name = each("nobody", "skips_a_byte", "Correct")
+  ran = command(each("--check ", "") + "--client {name}" + each("", " missing.txt"))
+  expect ran.exit_code == 2 and ran.lines.is_empty() and not ran.error.contains("missing.txt")
   expect ran.error.contains(
     "correct, restarts, skips-a-byte, ignores-count, retries-blindly, assumes-order, "
       + "gives-up-quietly, waits-forever, reports-again"
@@ -500,4 +501,38 @@ test "both warnings and the whole verdict fit below nine requests" {
   expect verdict_title(screen) == "Verdict (fault 10 cut nothing) (fault 255 never struck)"
   expect screen.contains("PASS: storage holds exactly the bytes that were asked for.")
   expect Rule.all.all(rule => screen.contains("✓ {rule.words}"))
+}
+
+fn zero_cuts(count: Size) -> Text {
+  List.filled_by(count, index => "fault {index + 1} cut 0\n").join("")
+}
+
+test "a cut of 0 cuts nothing from an empty write, and both warnings follow an ABANDONED" {
+  Fs.write_file("gone.txt", "scenario gone\nwrite abc\nwrite\n{zero_cuts(4)}fault 6 drop\n")
+  expect command("--check gone.txt") == Ran {
+    exit_code: 1,
+    lines: [
+      "gone: ABANDONED, not allowed (fault 2 cut nothing) (fault 6 never struck)",
+      "1 checked, 1 bad",
+    ],
+  }
+}
+
+test "a cut leaves a write of one byte whole" {
+  Fs.write_file("five.txt", "scenario five\n" + "write a\n".repeat(5) + "fault 1 cut 1\n")
+  expect command("--check five.txt")
+    == Ran { lines: ["five: PASS (fault 1 cut nothing)", "1 checked, 0 bad"] }
+}
+
+test "may-abandon excuses every request in its scenario, and the screen counts them" {
+  Fs.write_file("both.txt", "scenario both\nmay-abandon\nwrite abc\nwrite def\n{zero_cuts(6)}")
+  expect screen_after("both.txt", "\rv")
+    .contains("ABANDONED: no rule was broken, but the client gave up on 2 requests.")
+  expect command("--check both.txt") == Ran { lines: ["both: ABANDONED", "1 checked, 0 bad"] }
+}
+
+test "a lone carriage return doesn't end a comment" {
+  Fs.write_file("hidden.txt", "scenario hidden\nwrite abcdef\n# note\rfault 1 cut 1\n")
+  expect command("--check --client restarts hidden.txt")
+    == Ran { lines: ["hidden: PASS", "1 checked, 0 bad"] }
 }

@@ -138,6 +138,12 @@ expect_text "t0   #4  client submits D1"
 expect_text "t0       run cut off: the client posted into a full ring"
 expect_text "FAIL: a rule was broken."
 
+# Entry 1 is posted but never served, so its cut isn't said to have cut nothing.
+printf 'scenario five\nwrite a\nwrite b\nwrite c\nwrite d\nwrite e\nfault 1 cut 1\n' > five.txt
+./main --check five.txt > runs.txt || true
+expect_line "five: FAIL: run cut off: the client posted into a full ring; \
+1000 was never written; A1 was silently lost (fault 1 never struck)"
+
 # A query that retries-blindly answers for itself is never posted, so it needs no room.
 edit_client "only its writes wait for room" \
   's/if not has_room {/if not has_room and @pending.any(each => each.deadline is none) {/'
