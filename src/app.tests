@@ -228,7 +228,7 @@ test "a fault has the same entry number in the script and in the log" {
 }
 
 test "a long run's ticks and entry numbers don't run into the words beside them" {
-  script = List.filled(4, Fault { short: 1, stall: 255 }) + List.filled(96, Fault { short: 1 })
+  script = List.filled(4, Fault { cut: 1, stall: 255 }) + List.filled(96, Fault { cut: 1 })
   scenario = Scenario {
     name: "long",
     summary: "",
@@ -313,7 +313,7 @@ test "that holds with the longest name, summary, requests and faults" {
     name: "n".repeat(each(1, 30)),
     summary: summary.repeat(160).char_list()[..160].map(char => "{char}").join(""),
     layout: Layout.end_to_end(payloads),
-    script: List.filled(fault_count, Fault { short: 255, delivery: :delayed(255), stall: 255 }),
+    script: List.filled(fault_count, Fault { cut: 255, delivery: :delayed(255), stall: 255 }),
   }
 
   var user = user_of(scenario)
@@ -382,9 +382,9 @@ test "any accepted scenario shows its whole verdict" (
 }
 
 test "every client's verdict is whole after the most completions have piled up" {
-  held = Fault { short: 1, delivery: :reordered }
+  held = Fault { cut: 1, delivery: :reordered }
   pattern: List<Fault> =
-    each([held], [held, held, held, Fault { short: 1 }], [Fault { short: 1 }, held])
+    each([held], [held, held, held, Fault { cut: 1 }], [Fault { cut: 1 }, held])
   scenario = Scenario {
     ..crowd,
     script: List.filled_by(255, number => pattern[number % pattern.size]),

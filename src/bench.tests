@@ -13,7 +13,7 @@ fn story(script: [Fault], requests: [Request] = one_request) -> Text {
 }
 
 test "a short write whose completion is dropped is queried, and then resubmitted" {
-  expect story([Fault { short: 3, delivery: :dropped }]) == """
+  expect story([Fault { cut: 3, delivery: :dropped }]) == """
     0 client submits A1: 8 bytes at 100
     0 ring stores 3 of A1's 8 bytes [cut to 3 bytes, drop]
     8 client times out and queries A1
@@ -36,7 +36,7 @@ test "a completion that comes after its query's answer is ignored" {
 
 test "a completion that's due as its timeout ends comes after the query" {
   requests = requests_for(["abcdef"])
-  just_in_time = [Fault { short: 2, delivery: :delayed(7) }]
+  just_in_time = [Fault { cut: 2, delivery: :delayed(7) }]
   expect story(just_in_time, requests) == """
     0 client submits A1: 6 bytes at 1000
     0 ring stores 2 of A1's 6 bytes [cut to 2 bytes, delay 7]
@@ -47,7 +47,7 @@ test "a completion that's due as its timeout ends comes after the query" {
     8 client reports A completed
     """
 
-  just_late = [Fault { short: 2, delivery: :delayed(8) }]
+  just_late = [Fault { cut: 2, delivery: :delayed(8) }]
   expect story(just_late, requests) == """
     0 client submits A1: 6 bytes at 1000
     0 ring stores 2 of A1's 6 bytes [cut to 2 bytes, delay 8]
@@ -82,7 +82,7 @@ test "the client doesn't give up while a full ring holds back its last query" {
 }
 
 test "a write that's abandoned during a stall is still served" {
-  expect story([Fault { short: 3, stall: 40 }]).contains("""
+  expect story([Fault { cut: 3, stall: 40 }]).contains("""
     33 client abandons A2: no answer came
     41 ring stores 5 of A2's 5 bytes
     """)
@@ -97,7 +97,7 @@ test "the client waits for a free slot" {
 test "the longest stalls and delays don't get the correct client cut off" {
   requests = requests_for(["hello-storage"])
   var script = List.filled(4, Fault { delivery: :delayed(255), stall: 255 })
-  script[0].short = 5
+  script[0].cut = 5
   steps = run(requests, script)
   expect steps.any(step => step.tick == 32 and step.event is :reported(_))
   last = steps[steps.size - 1]
@@ -108,7 +108,7 @@ test "the longest stalls and delays don't get the correct client cut off" {
 test "a long script doesn't get it cut off, though each byte takes as long as it can" {
   dropped = Fault { delivery: :dropped }
   slowly =
-    [0, 0, 1].flat_map(count => [Fault { ..dropped, short: count }, dropped, dropped, Fault {}])
+    [0, 0, 1].flat_map(count => [Fault { ..dropped, cut: count }, dropped, dropped, Fault {}])
   script = List.filled(13, slowly).join([])
   expect outcome(requests_for(["hello-storage"]), script) == :passed
 }
@@ -138,14 +138,14 @@ expect run([], [Fault { stall: 9 }]).is_empty()
 // Small numbers, so that writes really are cut short, and delays fall on both sides of a timeout.
 type Cut = Size where it <= 4
 type Wait = u8 where it <= 40
-data SmallFault { short: Cut?, delivery: Delivery, stall: Wait }
+data SmallFault { cut: Cut?, delivery: Delivery, stall: Wait }
 
 fn requests_for(payloads: [Text]) -> List<Request> {
   Layout.end_to_end(payloads.first_items(7)).requests
 }
 
 fn script_of(faults: [SmallFault]) -> List<Fault> {
-  faults.map(each => Fault { short: each.short, delivery: each.delivery, stall: each.stall })
+  faults.map(each => Fault { cut: each.cut, delivery: each.delivery, stall: each.stall })
 }
 
 test "no script makes the client fail" (payloads: List<Text>, faults: List<SmallFault>) {
@@ -293,11 +293,11 @@ fn in_order(completions: [Completion]) -> List<Completion> {
 test "two faults that the ring recovers from never make the client give up" {
   mishaps = [
     Fault {},
-    Fault { short: 0 },
-    Fault { short: 1, delivery: :dropped },
-    Fault { short: 2, delivery: :delayed(8) },
-    Fault { short: 1, delivery: :reordered },
-    Fault { short: 3, stall: 9 },
+    Fault { cut: 0 },
+    Fault { cut: 1, delivery: :dropped },
+    Fault { cut: 2, delivery: :delayed(8) },
+    Fault { cut: 1, delivery: :reordered },
+    Fault { cut: 3, stall: 9 },
   ]
   var script = List.filled(6, Fault {})
   script[each(0..3)] = mishaps[each(0..6)]
@@ -313,13 +313,13 @@ test "short writes alone never make the client give up" (
   payloads: List<Text>,
   cuts: List<SomeBytes?>,
 ) {
-  script = cuts.map(cut => Fault { short: cut.map(count => Size(count)) })
+  script = cuts.map(cut => Fault { cut: cut.map(count => Size(count)) })
   expect outcome(requests_for(payloads), script) == :passed
 }
 
 test "many requests pass, though each write stores one byte" {
   requests = List.filled_by(12, number => Request { offset: number * 3, bytes: "abc".bytes })
-  expect outcome(requests, List.filled(36, Fault { short: 1 })) == :passed
+  expect outcome(requests, List.filled(36, Fault { cut: 1 })) == :passed
 }
 
 fn outcome(requests: [Request], script: [Fault], bug: Bug? = none) -> verdict.Outcome {

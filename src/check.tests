@@ -12,7 +12,7 @@ fn scenario(script: [Fault], may_abandon: Bool = false) -> Scenario {
   Scenario { name: "x", summary: "", layout: Layout.end_to_end(["abc"]), script, may_abandon }
 }
 
-const disk_full = List.filled(3, Fault { short: 0 })
+const disk_full = List.filled(3, Fault { cut: 0 })
 const drop = Fault { delivery: :dropped }
 
 test "giving up is bad unless the scenario allows it" {
@@ -46,11 +46,11 @@ test "in the library, just the three until-abandoned scenarios may abandon" {
 
 // Small numbers, so that a cut falls on both sides of its write's size.
 type Few = Size where it <= 4
-data DrawnFault { short: Few?, delivery: Delivery, stall: u8 }
+data DrawnFault { cut: Few?, delivery: Delivery, stall: u8 }
 
 fn drawn_scenario(sizes: [Few], faults: [DrawnFault]) -> Scenario {
   script = faults.first_items(12).map(each => {
-    Fault { short: each.short, delivery: each.delivery, stall: each.stall }
+    Fault { cut: each.cut, delivery: each.delivery, stall: each.stall }
   })
 
   payloads = sizes.first_items(6).map(size => "x".repeat(size))
@@ -71,18 +71,21 @@ test "a run warns just when a fault was left over, or it would be the same witho
 ) {
   drawn = drawn_scenario(sizes, faults)
   completions = completions_of(drawn, bug)
-  var idle = List<Text>(), left_over = List<Text>()
+  var cut_nothing = List<Text>(), left_over = List<Text>()
   for number, fault in drawn.script {
     if number >= completions.size {
       if fault != Fault {} { left_over.push("(fault {number + 1} never struck)") }
-    } else if fault.short is not none {
+    } else if fault.cut is not none {
       var uncut = copy drawn
-      uncut.script[number].short = none
-      if completions_of(uncut, bug) == completions { idle.push("(fault {number + 1} cut nothing)") }
+      uncut.script[number].cut = none
+      if completions_of(uncut, bug) == completions {
+        cut_nothing.push("(fault {number + 1} cut nothing)")
+      }
     }
   }
 
   _ = run([drawn], bug)
   line = printed_lines()[0]
-  expect line[line.find_or_end('(')..] == (idle.first_items(1) + left_over.first_items(1)).join(" ")
+  expect line[line.find_or_end('(')..]
+    == (cut_nothing.first_items(1) + left_over.first_items(1)).join(" ")
 }

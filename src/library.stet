@@ -40,38 +40,38 @@ pub const scenarios: List<Scenario> = [
     name: "short-write",
     summary: "The ring stores only the start of a write, and the client has to send the rest.",
     layout: one_write,
-    script: [Fault { short: 5 }],
+    script: [Fault { cut: 5 }],
   },
   Scenario {
     name: "short-write-thrice",
     summary: "Three short writes in a row, so each offset depends on all that came before. "
       + "The last leaves just one byte.",
     layout: one_write,
-    script: [Fault { short: 3 }, Fault { short: 4 }, Fault { short: 5 }],
+    script: [Fault { cut: 3 }, Fault { cut: 4 }, Fault { cut: 5 }],
   },
   Scenario {
     name: "short-write-then-stall",
     summary: "After a short write the ring stalls, and the resubmission times out in its slot.",
     layout: one_write,
-    script: [Fault { short: 5, stall: 12 }],
+    script: [Fault { cut: 5, stall: 12 }],
   },
   Scenario {
     name: "short-write-then-drop",
     summary: "A write is cut short, and the completion that would have said so is dropped.",
     layout: one_write,
-    script: [Fault { short: 6, delivery: :dropped }],
+    script: [Fault { cut: 6, delivery: :dropped }],
   },
   Scenario {
     name: "zero-byte-completion",
     summary: "A resubmission stores nothing, so the next one starts at the same offset.",
     layout: one_write,
-    script: [Fault { short: 4 }, Fault { short: 0 }],
+    script: [Fault { cut: 4 }, Fault { cut: 0 }],
   },
   Scenario {
     name: "zero-bytes-until-abandoned",
     summary: "The ring stops making progress on a write, and the client has to give up and say so.",
     layout: one_write,
-    script: [Fault { short: 4 }, Fault { short: 0 }, Fault { short: 0 }, Fault { short: 0 }],
+    script: [Fault { cut: 4 }, Fault { cut: 0 }, Fault { cut: 0 }, Fault { cut: 0 }],
     may_abandon: true,
   },
   Scenario {
@@ -85,36 +85,36 @@ pub const scenarios: List<Scenario> = [
     name: "drop-query-answer",
     summary: "A completion is dropped, and so is the answer to the first query about it.",
     layout: one_write,
-    script: [Fault { short: 8, delivery: :dropped }, drop],
+    script: [Fault { cut: 8, delivery: :dropped }, drop],
   },
   Scenario {
     name: "drop-until-abandoned",
     summary: "Nothing is ever heard of one write, while the other goes through.",
     layout: two_writes,
-    script: [Fault { short: 7, delivery: :dropped }, well, drop, drop, drop],
+    script: [Fault { cut: 7, delivery: :dropped }, well, drop, drop, drop],
     may_abandon: true,
   },
   Scenario {
     name: "delay-within-timeout",
     summary: "A short write's completion is slow, but comes before the client loses patience.",
     layout: two_writes,
-    script: [Fault { short: 4, delivery: :delayed(5) }],
+    script: [Fault { cut: 4, delivery: :delayed(5) }],
   },
   Scenario {
     name: "delay-past-resubmit",
     summary: "A completion comes so late that the rest of its write is already in flight. "
       + "Counting it again would leave a gap.",
     layout: one_write,
-    script: [Fault { short: 4, delivery: :delayed(11) }, well, Fault { delivery: :delayed(4) }],
+    script: [Fault { cut: 4, delivery: :delayed(11) }, well, Fault { delivery: :delayed(4) }],
   },
   Scenario {
     name: "reorder-short-writes",
     summary: "Three writes are cut to different lengths, and complete in reverse.",
     layout: three_writes,
     script: [
-      Fault { short: 2, delivery: :reordered },
-      Fault { short: 9, delivery: :reordered },
-      Fault { short: 5 },
+      Fault { cut: 2, delivery: :reordered },
+      Fault { cut: 9, delivery: :reordered },
+      Fault { cut: 5 },
     ],
   },
   Scenario {
@@ -122,19 +122,19 @@ pub const scenarios: List<Scenario> = [
     summary: "The ring wraps around, and the two writes that reuse its first slots complete in the "
       + "wrong order.",
     layout: six_writes,
-    script: [well, well, well, well, Fault { short: 2, delivery: :reordered }, Fault { short: 5 }],
+    script: [well, well, well, well, Fault { cut: 2, delivery: :reordered }, Fault { cut: 5 }],
   },
   Scenario {
     name: "stall-with-full-ring",
     summary: "The ring stalls with every slot taken, so a resubmission has to wait for room.",
     layout: six_writes,
-    script: [Fault { short: 3, stall: 5 }],
+    script: [Fault { cut: 3, stall: 5 }],
   },
   Scenario {
     name: "stall-until-abandoned",
     summary: "A stall outlasts the client's patience. The abandoned write still reaches storage.",
     layout: one_write,
-    script: [Fault { short: 5, stall: 40 }],
+    script: [Fault { cut: 5, stall: 40 }],
     may_abandon: true,
   },
   Scenario {
@@ -142,13 +142,13 @@ pub const scenarios: List<Scenario> = [
     summary: "Short writes, drops, delays, reordering and a stall, across several wraps.",
     layout: six_writes,
     script: [
-      Fault { short: 2, delivery: :reordered },
-      Fault { short: 4, delivery: :dropped },
-      Fault { short: 1, delivery: :delayed(12) },
-      Fault { short: 6 },
-      Fault { short: 0, stall: 3 },
+      Fault { cut: 2, delivery: :reordered },
+      Fault { cut: 4, delivery: :dropped },
+      Fault { cut: 1, delivery: :delayed(12) },
+      Fault { cut: 6 },
+      Fault { cut: 0, stall: 3 },
       drop,
-      Fault { short: 1 },
+      Fault { cut: 1 },
       Fault { delivery: :reordered },
     ],
   },

@@ -35,7 +35,7 @@ test "every fault in a script strikes, and each cut really shortens a write" {
   served = steps_of(scenario.name).filter(step => step.event is :served(_, _, _, _))
   expect served.size >= scenario.script.size
   for step in served {
-    if step.event is :served(_, entry, fault, completion) and fault.short is not none {
+    if step.event is :served(_, entry, fault, completion) and fault.cut is not none {
       expect entry is :write(write) and completion.count < write.bytes.size
     }
   }

@@ -432,7 +432,7 @@ test "an empty request may lie inside another" {
   expect command("--check inside.txt") == Ran { lines: ["inside: PASS", "1 checked, 0 bad"] }
 }
 
-const idle = """
+const cuts = """
   scenario on-query
   write abcdef
   fault 1 drop
@@ -451,8 +451,8 @@ const idle = """
   """
 
 test "the check warns of a cut that cut nothing" {
-  Fs.write_file("idle.txt", idle)
-  expect command("--check idle.txt") == Ran {
+  Fs.write_file("cuts.txt", cuts)
+  expect command("--check cuts.txt") == Ran {
     lines: [
       "on-query: PASS (fault 2 cut nothing)",
       "too-long: PASS (fault 1 cut nothing)",
@@ -464,8 +464,8 @@ test "the check warns of a cut that cut nothing" {
 }
 
 test "whether a cut cuts depends on what the client wrote" {
-  Fs.write_file("idle.txt", idle)
-  expect command("--check --client restarts idle.txt") == Ran {
+  Fs.write_file("cuts.txt", cuts)
+  expect command("--check --client restarts cuts.txt") == Ran {
     exit_code: 1,
     lines: [
       "on-query: PASS (fault 2 cut nothing)",
@@ -484,13 +484,13 @@ test "the screen warns of a fault that never struck" {
 }
 
 test "the screen's warnings are those of the client that's showing" {
-  Fs.write_file("idle.txt", idle)
+  Fs.write_file("cuts.txt", cuts)
   (keys, title, headline) = each(
     ("rest\rv", "Verdict (fault 2 cut nothing) (fault 3 never struck)", "PASS:"),
     ("rest\rv\t", "Verdict", "FAIL:"),
   )
 
-  screen = screen_after("idle.txt", keys)
+  screen = screen_after("cuts.txt", keys)
   expect verdict_title(screen) == title and screen.contains(headline)
 }
 

@@ -10,7 +10,7 @@ fn byte_count(count: Size) -> Text { count.with_noun("byte", "bytes") }
 // Returns "" for an entry that goes well.
 pub fn describe_fault(fault: Fault) -> Text {
   var parts = List<Text>()
-  if fault.short is some(limit) { parts.push("cut to {byte_count(limit)}") }
+  if fault.cut is some(limit) { parts.push("cut to {byte_count(limit)}") }
   match fault.delivery {
     :prompt => {}
     :delayed(ticks) => parts.push("delay {ticks}")
@@ -86,5 +86,5 @@ pub fn describe_breach(breach: Breach) -> Text {
 
 expect describe_fault(Fault {}) == ""
 
-expect describe_fault(Fault { short: 1, delivery: :reordered, stall: 4 })
+expect describe_fault(Fault { cut: 1, delivery: :reordered, stall: 4 })
   == "cut to 1 byte, reorder, stall 4"

@@ -16,7 +16,7 @@ pub type Delivery =
 // What goes wrong with one entry. By default, nothing does.
 pub data Fault {
   // A write stores at most this many bytes. It makes no difference to a query.
-  short: Size? = none,
+  cut: Size? = none,
   delivery: Delivery = :prompt,
   // After this entry, the ring serves nothing for so many ticks.
   stall: u8 = 0,
@@ -99,7 +99,7 @@ pub fn Ring.serve(edit self, now: Int, fault: Fault) -> Completion {
   // A write stores just the bytes that it reports, and that's all of them unless it's cut short.
   claim if @posted[@head - 1] is :write(write) {
     result.count <= write.bytes.size
-      and (result.count == write.bytes.size or fault.short == result.count)
+      and (result.count == write.bytes.size or fault.cut == result.count)
       and has_added(old @storage, @storage, write.offset, write.bytes[..result.count])
       and @results == old @results + [result]
   }
@@ -113,7 +113,7 @@ pub fn Ring.serve(edit self, now: Int, fault: Fault) -> Completion {
 
   completion = match @posted[@head] {
     :write(write) => {
-      count = min(write.bytes.size, fault.short else write.bytes.size)
+      count = min(write.bytes.size, fault.cut else write.bytes.size)
       @storage.store(write.offset, write.bytes[..count])
       @results.push(Completion { tag: write.tag, count })
       Completion { tag: write.tag, count }

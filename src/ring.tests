@@ -28,8 +28,8 @@ fn Ring.stored(self) -> Text {
 }
 
 test "a write stores its first bytes, and reports how many" {
-  (short, stored) = each((none, "hello"), (some(3), "hel"), (some(0), ""), (some(99), "hello"))
-  var ring = ring_after([Fault { short: short.map(count => Size(count)) }])
+  (cut, stored) = each((none, "hello"), (some(3), "hel"), (some(0), ""), (some(99), "hello"))
+  var ring = ring_after([Fault { cut: cut.map(count => Size(count)) }])
   expect ring.stored() == stored
   expect ring.reap_all(0) == "A1={stored.size}" and ring.is_idle()
 }
@@ -49,11 +49,11 @@ test "reordered completions follow the one that overtakes them, last first" {
 }
 
 test "a query recovers a dropped completion, and stores nothing" {
-  var ring = ring_after([Fault { short: 2, delivery: :dropped }, Fault {}])
+  var ring = ring_after([Fault { cut: 2, delivery: :dropped }, Fault {}])
   expect ring.reap_all(0) == "B1=5"
   for request in [0, 7] {
     ring.post(:query(tag(request)))
-    _ = ring.serve(1, Fault { short: 1 })
+    _ = ring.serve(1, Fault { cut: 1 })
   }
 
   expect ring.reap_all(1) == "A1=2 H1=0" and ring.stored() == "he"

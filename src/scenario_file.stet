@@ -226,8 +226,8 @@ fn parse_effects(text: Str) -> Fault {
   while not rest.is_empty() {
     match next_word(edit rest) {
       "cut" => {
-        if fault.short is not none { fail Problem.repeated_effect }
-        fault.short = Int(parse_number(next_word(edit rest), 0) else fail Problem.bad_bytes)
+        if fault.cut is not none { fail Problem.repeated_effect }
+        fault.cut = Int(parse_number(next_word(edit rest), 0) else fail Problem.bad_bytes)
       }
       "stall" => {
         if fault.stall > 0 { fail Problem.repeated_effect }

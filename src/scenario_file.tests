@@ -36,7 +36,7 @@ test "a file is read as written, however its lines end" {
       summary: "A write is cut short, and nobody is told.",
       layout: Layout.end_to_end(["journal-entry", "commit-mark"]),
       script: [
-        Fault { short: 6, delivery: :dropped },
+        Fault { cut: 6, delivery: :dropped },
         Fault {},
         Fault {},
         Fault { delivery: :delayed(5), stall: 2 },
@@ -235,7 +235,7 @@ fn Effects.fault(self) -> Fault {
     some(:delay(ticks)) => :delayed(ticks)
   }
 
-  Fault { short: @cut.map(bytes => Size(bytes)), delivery, stall: @stall else 0 }
+  Fault { cut: @cut.map(bytes => Size(bytes)), delivery, stall: @stall else 0 }
 }
 
 fn Line.words(self) -> List<Text> {

@@ -19,14 +19,14 @@ const requests = [
 
 const faults = [
   Fault {},
-  Fault { short: 0 },
-  Fault { short: 1 },
-  Fault { short: 2, stall: 12 },
-  Fault { short: 1, stall: 50 },
+  Fault { cut: 0 },
+  Fault { cut: 1 },
+  Fault { cut: 2, stall: 12 },
+  Fault { cut: 1, stall: 50 },
   Fault { delivery: :dropped },
-  Fault { short: 1, delivery: :dropped },
-  Fault { short: 1, delivery: :delayed(9) },
-  Fault { short: 2, delivery: :reordered },
+  Fault { cut: 1, delivery: :dropped },
+  Fault { cut: 1, delivery: :delayed(9) },
+  Fault { cut: 2, delivery: :reordered },
 ]
 
 type Machine { ring: Ring = Ring.new(), now: Int = 0, is_client_done: Bool = false }

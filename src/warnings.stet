@@ -8,15 +8,15 @@ pub data Warnings { cut_nothing: Size?, never_struck: Size? }
 // The ring is as the run left it.
 pub fn Warnings.new(script: [Fault], ring: Ring) -> Warnings {
   Warnings {
-    cut_nothing: first_idle_cut(script, ring.posted[..ring.head]),
+    cut_nothing: first_that_cut_nothing(script, ring.posted[..ring.head]),
     never_struck: first_unstruck(script, ring.head),
   }
 }
 
 // Returns the first entry whose cut met a query, or a write that was short enough already.
-fn first_idle_cut(script: [Fault], served: [Entry]) -> Size? {
+fn first_that_cut_nothing(script: [Fault], served: [Entry]) -> Size? {
   for number, entry in served {
-    limit = script.get(number)?.short else continue
+    limit = script.get(number)?.cut else continue
     :write(write) = entry else return number
     if write.bytes.size <= limit { return number }
   }

@@ -102,7 +102,7 @@ fn drawn_scenario(seed: Size) -> Scenario {
   for _ in 0..rng.below(8) {
     deliveries: List<Delivery> = [:prompt, :prompt, :dropped, :reordered, :delayed(10)]
     script.push(Fault {
-      short: if rng.chance(0.4) { Size(rng.below(8)) } else { none },
+      cut: if rng.chance(0.4) { Size(rng.below(8)) } else { none },
       delivery: deliveries[rng.below(5)],
       stall: if rng.chance(0.2) { u8(rng.below(40)) } else { 0 },
     })
