@@ -4,7 +4,7 @@ import ./format { request_name }
 import ./layout { Layout }
 import ./library
 import ./narration
-import ./ring { Fault }
+import ./ring { Fault, no_fault }
 import ./verdict { Rule }
 
 const down = "\x1b[B"
@@ -330,7 +330,7 @@ test "no scenario in the library has a fault left out" {
   scenario = library.scenarios[index]
   var user = User {}
   screen = user.press(down.repeat(index))
-  expect screen.count("entry #") == scenario.script.count(fault => fault != Fault {})
+  expect screen.count("entry #") == scenario.script.count(fault => fault != no_fault)
   payloads = scenario.layout.requests.map(request => request.bytes.utf8_lossy())
   expect shows_requests(screen, payloads) and not screen.contains("…")
 }

@@ -6,7 +6,7 @@ import ./bugs { Bug }
 import ./client { Client, turns_per_submission }
 import ./flight { Report }
 import ./format { Completion, Entry, Request }
-import ./ring { Fault, Ring }
+import ./ring { Fault, Ring, no_fault }
 import ./rules
 
 // Why a run was cut off.
@@ -216,7 +216,7 @@ fn Bench.serve_one(edit self, script: [Fault], client: Client) {
 
   if not @ring.can_serve(@now) { return }
   number = @ring.head
-  fault = script.get(number) else Fault {}
+  fault = script.get(number) else no_fault
   if number < script.size { @turns = 0 }
   spec results = @ring.results
   completion = @ring.serve(@now, fault)

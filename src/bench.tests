@@ -108,7 +108,7 @@ test "the longest stalls and delays don't get the correct client cut off" {
 test "a long script doesn't get it cut off, though each byte takes as long as it can" {
   dropped = Fault { delivery: :dropped }
   slowly =
-    [0, 0, 1].flat_map(count => [Fault { ..dropped, cut: count }, dropped, dropped, Fault {}])
+    [0, 0, 1].flat_map(count => [Fault { ..dropped, cut: count }, dropped, dropped, no_fault])
   script = List.filled(13, slowly).join([])
   expect outcome(requests_for(["hello-storage"]), script) == :passed
 }
@@ -277,7 +277,7 @@ test "each entry gets its own fault, and each completion that arrives is in the 
     if step.event is :reaped(completion) { reaped.push(completion) }
     :served(number, entry, fault, completion) = step.event else continue
     expect number == served_count and entry == last.posted[number]
-    expect fault == (script.get(number) else Fault {})
+    expect fault == (script.get(number) else no_fault)
     served_count += 1
     if fault.delivery is not :dropped { sent.push(completion) }
   }
@@ -292,14 +292,14 @@ fn in_order(completions: [Completion]) -> List<Completion> {
 
 test "two faults that the ring recovers from never make the client give up" {
   mishaps = [
-    Fault {},
+    no_fault,
     Fault { cut: 0 },
     Fault { cut: 1, delivery: :dropped },
     Fault { cut: 2, delivery: :delayed(8) },
     Fault { cut: 1, delivery: :reordered },
     Fault { cut: 3, stall: 9 },
   ]
-  var script = List.filled(6, Fault {})
+  var script = List.filled(6, no_fault)
   script[each(0..3)] = mishaps[each(0..6)]
   script[each(3..6)] = mishaps[each(0..6)]
   requests = List.filled_by(2, number => Request { offset: number * 4, bytes: "abcd".bytes })

@@ -2,7 +2,7 @@ import system { FakeStdout }
 import ./format { Completion }
 import ./layout { Layout }
 import ./library
-import ./ring { Delivery, Fault }
+import ./ring { Delivery, Fault, no_fault }
 
 with Stdout, Console = FakeStdout.new()
 
@@ -28,8 +28,8 @@ test "may-abandon doesn't excuse a broken rule" {
 }
 
 test "the lowest fault that never struck gets a warning, which isn't bad" {
-  late = [drop, Fault {}, Fault {}, drop, drop]
-  expect run([scenario(late), scenario([drop, drop, drop]), scenario([drop, Fault {}])], none) == 0
+  late = [drop, no_fault, no_fault, drop, drop]
+  expect run([scenario(late), scenario([drop, drop, drop]), scenario([drop, no_fault])], none) == 0
   expect printed_lines()
     == ["x: PASS (fault 4 never struck)", "x: PASS", "x: PASS", "3 checked, 0 bad"]
 }
@@ -74,7 +74,7 @@ test "a run warns just when a fault was left over, or it would be the same witho
   var cut_nothing = List<Text>(), left_over = List<Text>()
   for number, fault in drawn.script {
     if number >= completions.size {
-      if fault != Fault {} { left_over.push("(fault {number + 1} never struck)") }
+      if fault != no_fault { left_over.push("(fault {number + 1} never struck)") }
     } else if fault.cut is not none {
       var uncut = copy drawn
       uncut.script[number].cut = none

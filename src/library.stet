@@ -1,7 +1,7 @@
 // The library of fault scripts. To add one, list it in `scenarios`.
 import extra/fuzzy
 import ./layout { Layout }
-import ./ring { Fault }
+import ./ring { Fault, no_fault }
 
 pub data Scenario {
   name: Text,
@@ -19,7 +19,6 @@ pub fn search(listed: [Scenario], typed: Str) -> List<Size> {
   fuzzy.query(typed).best_match_indexes(names, names.size)
 }
 
-const well = Fault {}
 const drop = Fault { delivery: :dropped }
 
 const one_write = Layout.end_to_end(["hello-storage"])
@@ -91,7 +90,7 @@ pub const scenarios: List<Scenario> = [
     name: "drop-until-abandoned",
     summary: "Nothing is ever heard of one write, while the other goes through.",
     layout: two_writes,
-    script: [Fault { cut: 7, delivery: :dropped }, well, drop, drop, drop],
+    script: [Fault { cut: 7, delivery: :dropped }, no_fault, drop, drop, drop],
     may_abandon: true,
   },
   Scenario {
@@ -105,7 +104,7 @@ pub const scenarios: List<Scenario> = [
     summary: "A completion comes so late that the rest of its write is already in flight. "
       + "Counting it again would leave a gap.",
     layout: one_write,
-    script: [Fault { cut: 4, delivery: :delayed(11) }, well, Fault { delivery: :delayed(4) }],
+    script: [Fault { cut: 4, delivery: :delayed(11) }, no_fault, Fault { delivery: :delayed(4) }],
   },
   Scenario {
     name: "reorder-short-writes",
@@ -122,7 +121,7 @@ pub const scenarios: List<Scenario> = [
     summary: "The ring wraps around, and the two writes that reuse its first slots complete in the "
       + "wrong order.",
     layout: six_writes,
-    script: [well, well, well, well, Fault { cut: 2, delivery: :reordered }, Fault { cut: 5 }],
+    script: List.filled(4, no_fault) + [Fault { cut: 2, delivery: :reordered }, Fault { cut: 5 }],
   },
   Scenario {
     name: "stall-with-full-ring",

@@ -1,7 +1,7 @@
 // Puts faults, events and verdicts into words.
 import ./bench { Event }
 import ./format { request_name }
-import ./ring { Fault }
+import ./ring { Fault, no_fault }
 import ./verdict { Breach, Verdict }
 import ./warnings { Warnings }
 
@@ -35,7 +35,7 @@ pub fn describe_event(event: Event) -> Text {
         :query(tag) => "answers that {tag} stored {byte_count(completion.count)}"
       }
 
-      if fault == Fault {} { "ring {work}" } else { "ring {work} [{describe_fault(fault)}]" }
+      if fault == no_fault { "ring {work}" } else { "ring {work} [{describe_fault(fault)}]" }
     }
     :reaped(completion) => "completion for {completion.tag}: {byte_count(completion.count)}"
     :ignored(completion) => "client ignores it, since {completion.tag} isn't in flight"
@@ -84,7 +84,7 @@ pub fn describe_breach(breach: Breach) -> Text {
   }
 }
 
-expect describe_fault(Fault {}) == ""
+expect describe_fault(no_fault) == ""
 
 expect describe_fault(Fault { cut: 1, delivery: :reordered, stall: 4 })
   == "cut to 1 byte, reorder, stall 4"

@@ -7,7 +7,7 @@ import ./fitting
 import ./format { request_name }
 import ./library { Scenario }
 import ./narration
-import ./ring { Fault }
+import ./ring { no_fault }
 
 pub type Picker {
   // This is frozen because the app's state is copied at every key, and files can hold thousands.
@@ -77,7 +77,7 @@ fn highlighted(name: Str, typed: Str) -> List<Run> {
 fn details(scenario: Scenario, columns: Size, rows: Size) {
   var faults = List<Text>(), named = List<Text>()
   for number, fault in scenario.script {
-    if fault != Fault {} {
+    if fault != no_fault {
       faults.push("entry #{number + 1}: {narration.describe_fault(fault)}")
     }
   }

@@ -13,7 +13,7 @@ pub type Delivery =
   // It's held until another completion has been reaped.
   | reordered
 
-// What goes wrong with one entry. By default, nothing does.
+// What goes wrong with one entry.
 pub data Fault {
   // A write stores at most this many bytes. It makes no difference to a query.
   cut: Size? = none,
@@ -21,6 +21,8 @@ pub data Fault {
   // After this entry, the ring serves nothing for so many ticks.
   stall: u8 = 0,
 }
+
+pub const no_fault = Fault {}
 
 data Outgoing { completion: Completion, due: Int }
 

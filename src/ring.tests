@@ -35,7 +35,7 @@ test "a write stores its first bytes, and reports how many" {
 }
 
 test "a delayed completion waits for its tick" {
-  var ring = ring_after([Fault { delivery: :delayed(3) }, Fault {}])
+  var ring = ring_after([Fault { delivery: :delayed(3) }, no_fault])
   expect ring.reap_all(2) == "B1=5" and not ring.is_idle()
   expect ring.reap_all(3) == "A1=5" and ring.is_idle()
 }
@@ -44,12 +44,12 @@ test "reordered completions follow the one that overtakes them, last first" {
   var ring = ring_after([Fault { delivery: :reordered }, Fault { delivery: :reordered }])
   expect ring.reap_all(100) == "" and ring.undelivered().size == 2
   ring.post(write(2))
-  _ = ring.serve(100, Fault {})
+  _ = ring.serve(100, no_fault)
   expect ring.reap_all(100) == "C1=5 B1=5 A1=5"
 }
 
 test "a query recovers a dropped completion, and stores nothing" {
-  var ring = ring_after([Fault { cut: 2, delivery: :dropped }, Fault {}])
+  var ring = ring_after([Fault { cut: 2, delivery: :dropped }, no_fault])
   expect ring.reap_all(0) == "B1=5"
   for request in [0, 7] {
     ring.post(:query(tag(request)))
@@ -67,7 +67,7 @@ test "a stall holds up the next entry, but not the completion" {
 }
 
 test "the slots fill up and wrap around" {
-  var ring = ring_after([Fault {}, Fault {}, Fault {}])
+  var ring = ring_after([no_fault, no_fault, no_fault])
   expect ring.entry_in(each(0..4)) is none
   for request in 3..7 { ring.post(write(request)) }
   expect not ring.has_room()

@@ -5,7 +5,7 @@ import ./bench { Event }
 import ./narration
 import ./panels
 import ./replay { Replay }
-import ./ring { Fault }
+import ./ring { no_fault }
 import ./verdict { Outcome, Rule, Verdict }
 import ./warnings { Warnings }
 
@@ -83,7 +83,7 @@ fn entry_label(event: Event) -> Text {
 fn event_color(event: Event) -> Color {
   match event {
     :posted(_, _) | :ignored(_) => :cyan
-    :served(_, _, fault, _) => if fault == Fault {} { :usual } else { :yellow }
+    :served(_, _, fault, _) => if fault == no_fault { :usual } else { :yellow }
     :reaped(_) => :usual
     :reported(report) => if report.ending is :completed { :green } else { :magenta }
     :cut_off(_) => :red

@@ -3,7 +3,7 @@ import unicode
 import ./format { Request }
 import ./layout { Layout }
 import ./library { Scenario }
-import ./ring { Delivery, Fault }
+import ./ring { Delivery, Fault, no_fault }
 
 pub table Problem    | fix: Str {
   unknown_keyword    | "begin the line with scenario, summary, write, fault or may-abandon"
@@ -204,8 +204,8 @@ fn add_fault(edit script: List<Fault>, text: Str) {
     split_first_word(text).0.parse_digits(10) is some(number)
       and script.size == max((old script).size, number)
       and every index, fault in script {
-        before = (old script).get(index) else Fault {}
-        if index == number - 1 { before == Fault {} and fault != Fault {} } else { fault == before }
+        before = (old script).get(index) else no_fault
+        if index == number - 1 { before == no_fault and fault != no_fault } else { fault == before }
       }
   }
 
@@ -214,15 +214,15 @@ fn add_fault(edit script: List<Fault>, text: Str) {
   index = Int(number) - 1
 
   // Every effect changes something, so an entry that goes well has had no fault line.
-  if (script.get(index) else Fault {}) != Fault {} { fail Problem.entry_taken }
+  if (script.get(index) else no_fault) != no_fault { fail Problem.entry_taken }
   fault = parse_effects(effects)
-  script.grow_to(index + 1, Fault {})
+  script.grow_to(index + 1, no_fault)
   script[index] = fault
 }
 
 fn parse_effects(text: Str) -> Fault {
   if text.is_empty() { fail Problem.no_effect }
-  var fault = Fault {}, rest = text
+  var fault = no_fault, rest = text
   while not rest.is_empty() {
     match next_word(edit rest) {
       "cut" => {

@@ -37,8 +37,8 @@ test "a file is read as written, however its lines end" {
       layout: Layout.end_to_end(["journal-entry", "commit-mark"]),
       script: [
         Fault { cut: 6, delivery: :dropped },
-        Fault {},
-        Fault {},
+        no_fault,
+        no_fault,
         Fault { delivery: :delayed(5), stall: 2 },
       ],
     },
@@ -267,7 +267,7 @@ fn meaning_of(name: Str, lines: [Line]) -> Scenario {
     name,
     summary: "",
     layout: Layout.new(),
-    script: List.filled(255, Fault {}),
+    script: List.filled(255, no_fault),
   }
 
   var highest = 0

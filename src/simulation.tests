@@ -6,7 +6,7 @@ import ./client { Client }
 import ./flight { Report }
 import ./format { Completion, Entry, Request }
 import ./narration
-import ./ring { Fault, Ring }
+import ./ring { Fault, Ring, no_fault }
 
 // There are more of these than the ring has slots, and each ends where the next begins.
 const requests = [
@@ -18,7 +18,7 @@ const requests = [
 ]
 
 const faults = [
-  Fault {},
+  no_fault,
   Fault { cut: 0 },
   Fault { cut: 1 },
   Fault { cut: 2, stall: 12 },
@@ -81,7 +81,7 @@ fn run_client() -> List<Report> {
 
 fn run_ring(choose_fault: fn() -> Fault) {
   while not World.is_over() {
-    World.ring_turn(if World.can_serve() { choose_fault() } else { Fault {} })
+    World.ring_turn(if World.can_serve() { choose_fault() } else { no_fault })
     sim.sleep(10ms)
   }
 }
@@ -101,7 +101,7 @@ fn check_run(choose_fault: concurrent fn() -> Fault) {
 test "no byte is ever duplicated or skipped, wherever a fault strikes" {
   check_run(() => {
     sim.offer_named("serve", faults[1..], fault => (narration.describe_fault(fault), [:error]))
-      else Fault {}
+      else no_fault
   })
 }
 

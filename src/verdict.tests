@@ -3,7 +3,7 @@ import ./bench { Cutoff }
 import ./flight { Report }
 import ./format { Write }
 import ./narration
-import ./ring { Fault }
+import ./ring { no_fault }
 
 type Run { events: List<Event> = [], storage: Storage = Storage.new() }
 
@@ -18,7 +18,7 @@ fn Run.write(take self, attempt: Size, offset: Size, text: Str, count: Size) -> 
 fn Run.serve(take self, write: Write, count: Size) -> Run {
   completion = Completion { tag: write.tag, count }
   @storage.store(write.offset, write.bytes[..count])
-  @then(:served(write.tag.attempt, :write(write), Fault {}, completion)).then(:reaped(completion))
+  @then(:served(write.tag.attempt, :write(write), no_fault, completion)).then(:reaped(completion))
 }
 
 fn Run.then(take self, take event: Event) -> Run {
@@ -42,7 +42,7 @@ fn half_done() -> Run { Run {}.write(0, 10, "abcd", 2) }
 
 test "an exact resubmission passes, and a query's answer isn't counted as more bytes" {
   answer = Completion { tag: tag(0), count: 2 }
-  queried = half_done().then(:served(1, :query(tag(0)), Fault {}, answer)).then(:reaped(answer))
+  queried = half_done().then(:served(1, :query(tag(0)), no_fault, answer)).then(:reaped(answer))
   expect queried.write(1, 12, "cd", 2).end(1).verdict().outcome() == :passed
 }
 

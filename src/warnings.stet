@@ -1,6 +1,6 @@
 // Finds the faults that did less than their script says, which can make a PASS mislead.
 import ./format { Entry }
-import ./ring { Fault, Ring }
+import ./ring { Fault, Ring, no_fault }
 
 // Each is the first entry of its kind, counted from 0.
 pub data Warnings { cut_nothing: Size?, never_struck: Size? }
@@ -27,13 +27,13 @@ fn first_that_cut_nothing(script: [Fault], served: [Entry]) -> Size? {
 // Returns the first entry with a fault that was never served. The ring serves entries in order.
 fn first_unstruck(script: [Fault], served_count: Size) -> Size? {
   claim if result is some(number) {
-    served_count <= number < script.size and script[number] != Fault {}
+    served_count <= number < script.size and script[number] != no_fault
   }
 
-  claim every number in served_count..(result else script.size) { script[number] == Fault {} }
+  claim every number in served_count..(result else script.size) { script[number] == no_fault }
 
   for number in served_count..script.size {
-    if script[number] != Fault {} { return number }
+    if script[number] != no_fault { return number }
   }
 
   none
