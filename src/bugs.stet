@@ -16,6 +16,14 @@ pub table Bug      | title: Str         | summary: Str {
   reports_again    | "reports-again"    | "It reports completed on a late or repeated completion."
 }
 
+// Elsewhere a client is a `Bug?`, which is none for the correct one.
+pub const correct_client_name = "correct"
+
+// The correct client comes first.
+pub const all_clients: List<Bug?> = [none] + Bug.all.map(bug => some(bug))
+
+pub fn client_name(bug: Bug?) -> Str { bug?.title else correct_client_name }
+
 // Returns what the client takes the time to be. If its clock stands still, no deadline passes.
 pub fn Bug.misread_time(self, now: Int) -> Int {
   if self is :waits_forever { 0 } else { now }

@@ -9,26 +9,28 @@ import system
 import terminal
 import extra/term_ui as ui
 import ./app { App, show }
-import ./bugs { Bug }
+import ./bugs { Bug, all_clients, client_name, correct_client_name }
 import ./check
 import ./library
 import ./loading
 
 // Picks a fault script by name, and steps through it on a simulated submission ring.
 data Options {
-  files: List<cli.File>,     // scenario files
-  check: Bool,               // print a line for each scenario, without the screen
-  client: Text = "correct",  // the client to run, which may be a planted bug
+  files: List<cli.File>,               // scenario files
+  check: Bool,                         // print a line for each scenario, without the screen
+  client: Text = correct_client_name,  // the client to run, which may be a planted bug
 }
 
 Options is cli.Cli { files as "FILE", client as "--client NAME" }
 
 // Returns none for the correct client.
 fn bug_named(name: Str) -> Bug? {
-  if name == "correct" { return none }
-  if Bug.all.first_where(bug => bug.title == name) is some(bug) { return bug }
-  titles = system.unquoted_line(Bug.all.map(bug => bug.title).join(", "))
-  fail cli.invalid("ring-faults", "--client has to be one of correct, {titles}")
+  for bug in all_clients {
+    if client_name(bug) == name { return bug }
+  }
+
+  names = system.unquoted_line(all_clients.map(bug => client_name(bug)).join(", "))
+  fail cli.invalid("ring-faults", "--client has to be one of {names}")
 }
 
 // How long the program has to finish after a signal such as SIGTERM.

@@ -301,7 +301,7 @@ fn words_for(screen: Str) -> Text {
 }
 
 test "the check's line says what the screen's verdict does" {
-  client = each(["correct"] + Bug.all.map(bug => bug.title))
+  client = client_name(each(all_clients))
   index = each(0..library.scenarios.size)
   screen = screen_after("--client {client}", "\x1b[B".repeat(index) + "\rv")
   line = command("--check --client {client}").lines[index].replace(", not allowed", "")
@@ -322,7 +322,7 @@ test "the check and the screen agree on a drawn file" (
   }
 
   Fs.write_file("drawn.txt", text)
-  arguments = "--client {bug?.title else "correct"} drawn.txt"
+  arguments = "--client {client_name(bug)} drawn.txt"
   screen = screen_after(arguments, "\rv")
   line = command("--check {arguments}").lines[0].replace(", not allowed", "")
   expect line == "drawn: {words_for(screen)}"

@@ -2,7 +2,7 @@
 import extra/fuzzy
 import extra/term_ui as ui
 import extra/tui { Run, Style }
-import ./bugs { Bug }
+import ./bugs { Bug, correct_client_name }
 import ./fitting
 import ./format { request_name }
 import ./library { Scenario }
@@ -56,7 +56,7 @@ pub fn show(edit picker: Picker, bug: Bug?) -> Scenario? {
 
   ui.label(match bug {
     some(planted) => "Client: {planted.title}. {planted.summary}"
-    none => "Client: correct, with no planted bug."
+    none => "Client: {correct_client_name}, with no planted bug."
   })
 
   if is_entered { listed[try matches.get(picker.selected)] } else { none }

@@ -2,6 +2,7 @@
 import extra/term_ui as ui
 import extra/tui { Color, Run, Style }
 import ./bench { Event }
+import ./bugs { client_name }
 import ./narration
 import ./panels
 import ./replay { Replay }
@@ -39,10 +40,9 @@ fn handle_keys(edit replay: Replay) {
 }
 
 fn title_line(replay: Replay) {
-  client = if replay.bug is some(bug) { bug.title } else { "correct" }
   ui.row(gap: 2, () => {
     ui.label(replay.scenario.name, style: Style { bold: true })
-    ui.label("client: {client}", style: Style {
+    ui.label("client: {client_name(replay.bug)}", style: Style {
       color: if replay.bug is none { :usual } else { :red },
     })
 
