@@ -28,10 +28,11 @@ pub fn run(scenarios: [Scenario], bug: Bug?) -> u8 {
 
 // This goes by what happened in the run, and not by its verdict.
 spec fn did_no_harm(finished: Replay) -> Bool {
+  requests = finished.scenario.layout.requests
   events = events_of(finished.steps)
-  rules.keeps_all(finished.requests, events, ring_after(finished.steps).storage)
+  rules.keeps_all(requests, events, ring_after(finished.steps).storage)
     and (finished.scenario.may_abandon
-      or every number in 0..finished.requests.size { not rules.was_abandoned(events, number) })
+      or every number in 0..requests.size { not rules.was_abandoned(events, number) })
 }
 
 fn is_bad(finished: Replay) -> Bool {

@@ -27,10 +27,10 @@ pub fn show(replay: Replay, max_rows: Int) {
 fn storage_panel(replay: Replay) {
   storage = replay.ring().storage
   events = replay.events()
-  width = max(replay.requests.map(request => request.bytes.size).max() else 0, "stored".size) + 2
+  width = max(replay.requests().map(request => request.bytes.size).max() else 0, "stored".size) + 2
   ui.panel("Storage: · unwritten, # written again", width: :fill, padding: (1, 0), () => {
     ui.label("  {"at".pad_end(offset_columns)}  {"asked".pad_end(width)}stored", style: faint)
-    for number, request in replay.requests {
+    for number, request in replay.requests() {
       offset = "{request.offset}".pad_end(offset_columns)
       asked = request.bytes.map(byte => "{glyph(byte)}").join("").pad_end(width)
       var runs: List<Run> = [Run { text: "{request_name(number)} {offset}  {asked}" }]

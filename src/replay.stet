@@ -11,7 +11,6 @@ import ./warnings { Warnings }
 pub type Replay {
   pub readonly scenario: Scenario,
   pub readonly bug: Bug?,
-  pub readonly requests: List<Request>,
   pub readonly steps: List<Step>,
   pub readonly verdict: Verdict,
   pub readonly warnings: Warnings,
@@ -21,12 +20,18 @@ pub type Replay {
 }
   claim @position <= @steps.size
   // The verdict is that of these steps, whichever client ran.
-  claim @verdict.is_right_for(@requests, events_of(@steps), ring_after(@steps).storage)
+  claim @verdict.is_right_for(
+    @scenario.layout.requests,
+    events_of(@steps),
+    ring_after(@steps).storage,
+  )
   // What the user is shown of the correct client.
   claim if @bug is none { @verdict.outcome() is not :failed }
-  claim if @bug is none { rules.reports_each_once(@requests, events_of(@steps)) }
   claim if @bug is none {
-    every step in @steps { step.keeps_bytes(@requests) }
+    rules.reports_each_once(@scenario.layout.requests, events_of(@steps))
+  }
+  claim if @bug is none {
+    every step in @steps { step.keeps_bytes(@scenario.layout.requests) }
   }
   // Moving through a run never changes it.
   claim every method {
@@ -39,15 +44,19 @@ pub fn Replay.new(take scenario: Scenario, bug: Bug?) -> Replay {
 
   // It's the whole run of this scenario, with this client.
   claim result.scenario == old scenario and result.bug == bug
-  claim result.requests == result.scenario.layout.requests
-  claim identical(result.steps, bench.run(result.requests, result.scenario.script, bug))
+  claim identical(
+    result.steps,
+    bench.run(result.scenario.layout.requests, result.scenario.script, bug),
+  )
 
   requests = scenario.layout.requests
   steps = bench.run(requests, scenario.script, bug)
   judged = verdict.judge(requests, steps.map(step => step.event), ring_after(steps).storage)
   warnings = Warnings.new(scenario.script, ring_after(steps))
-  Replay { scenario, bug, requests, steps, verdict: judged, warnings }
+  Replay { scenario, bug, steps, verdict: judged, warnings }
 }
+
+pub fn Replay.requests(self) -> [Request] { @scenario.layout.requests }
 
 // Pauses, and goes no further than either end of the run.
 pub fn Replay.go_to(edit self, position: Int) {
