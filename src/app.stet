@@ -1,10 +1,10 @@
 // The state of the interface, and the keys that lead from one screen or run to another.
 import extra/term_ui as ui
 import ./bugs { Bug }
-import ./library { Scenario }
 import ./picker { Picker }
 import ./replay { Replay }
 import ./runner
+import ./scenario { Scenario }
 
 pub type App {
   picker: Picker,

@@ -1,23 +1,7 @@
 // The library of fault scripts. To add one, list it in `scenarios`.
-import extra/fuzzy
 import ./layout { Layout }
 import ./ring { Fault, no_fault }
-
-pub data Scenario {
-  name: Text,
-  summary: Text,
-  layout: Layout,
-  // The nth fault goes to the nth entry that's posted, whether that's a write or a query.
-  script: List<Fault>,
-  // The check accepts a run in which the client gives up.
-  may_abandon: Bool = false,
-}
-
-// Returns the positions in `listed` of those whose names match, with the best first.
-pub fn search(listed: [Scenario], typed: Str) -> List<Size> {
-  names = listed.map(scenario => copy scenario.name)
-  fuzzy.query(typed).best_match_indexes(names, names.size)
-}
+import ./scenario { Scenario }
 
 const drop = Fault { delivery: :dropped }
 

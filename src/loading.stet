@@ -1,7 +1,8 @@
 // Loads the scenario files that the command line names.
 import cli
 import io
-import ./library { Scenario }
+import ./library
+import ./scenario { Scenario }
 import ./scenario_file
 
 const max_file_bytes = 100_000

@@ -5,9 +5,10 @@ import extra/tui { Run, Style }
 import ./bugs { Bug, correct_client_name }
 import ./fitting
 import ./format { request_name }
-import ./library { Scenario }
+import ./library
 import ./narration
 import ./ring { no_fault }
+import ./scenario { Scenario }
 
 pub type Picker {
   // This is frozen because the app's state is copied at every key, and files can hold thousands.
@@ -31,7 +32,7 @@ pub fn show(edit picker: Picker, bug: Bug?) -> Scenario? {
   if ui.is_pressed(:escape, help: "quit") { ui.quit() }
 
   listed = copy picker.scenarios
-  matches = library.search(listed.value, picker.typed)
+  matches = search(listed.value, picker.typed)
 
   // The borders and the scroll bar take three columns.
   width = max(32, (listed.map(scenario => scenario.name.size).max() else 0) + 3)
@@ -60,6 +61,12 @@ pub fn show(edit picker: Picker, bug: Bug?) -> Scenario? {
   })
 
   if is_entered { listed[try matches.get(picker.selected)] } else { none }
+}
+
+// Returns the positions in `listed` of those whose names match, with the best first.
+fn search(listed: [Scenario], typed: Str) -> List<Size> {
+  names = listed.map(scenario => copy scenario.name)
+  fuzzy.query(typed).best_match_indexes(names, names.size)
 }
 
 fn highlighted(name: Str, typed: Str) -> List<Run> {

@@ -2,9 +2,9 @@
 import ./bench { Event, Step, events_of, ring_after }
 import ./bugs { Bug }
 import ./format { Request }
-import ./library { Scenario }
 import ./ring { Ring }
 import ./rules
+import ./scenario { Scenario }
 import ./verdict { Verdict }
 import ./warnings { Warnings }
 

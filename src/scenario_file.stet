@@ -2,8 +2,8 @@
 import unicode
 import ./format { Request }
 import ./layout { Layout }
-import ./library { Scenario }
 import ./ring { Delivery, Fault, no_fault }
+import ./scenario { Scenario }
 
 pub table Problem    | fix: Str {
   unknown_keyword    | "begin the line with scenario, summary, write, fault or may-abandon"

@@ -88,8 +88,8 @@ import ./bugs { Bug }
 import ./check
 import ./format { Request }
 import ./layout { Layout }
-import ./library { Scenario }
 import ./ring { Delivery, Fault }
+import ./scenario { Scenario }
 
 fn drawn_scenario(seed: Size) -> Scenario {
   var rng = random.new(seed), layout = Layout.new(), script = List<Fault>()
