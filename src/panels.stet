@@ -5,6 +5,7 @@ import ./fitting
 import ./format { Request, request_name }
 import ./replay { Replay }
 import ./ring { Ring, slot_count }
+import ./scenario { max_request_offset }
 import ./storage { Storage }
 import ./verdict
 
@@ -14,8 +15,8 @@ const warning = Style { color: :yellow }
 // The width of the Ring panel, inside its borders and padding.
 const ring_columns = 23
 
-// No request in a file can begin past 9112.
-const offset_columns = 4
+// There's room for the offset of any request in a file.
+const offset_columns = "{max_request_offset}".size
 
 pub fn show(replay: Replay, max_rows: Int) {
   ui.row(() => {

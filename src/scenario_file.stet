@@ -3,31 +3,34 @@ import unicode
 import ./format { Request }
 import ./layout { Layout }
 import ./ring { Delivery, Fault, no_fault }
-import ./scenario { Scenario }
+import ./scenario {
+  Scenario, max_cut_bytes, max_entries, max_given_offset, max_name_size, max_request_bytes,
+  max_requests, max_requests_in_words, max_summary_chars, max_ticks,
+}
 
-pub table Problem    | fix: Str {
+pub table Problem    | fix: Text {
   unknown_keyword    | "begin the line with scenario, summary, write, fault or may-abandon"
   outside_scenario   | "put a scenario line before this one"
-  bad_name           | "give the scenario a name of 1 to 30 lowercase letters, digits or hyphens"
+  bad_name           | "give the scenario a name of 1 to {max_name_size} lowercase letters, digits or hyphens"
   name_taken         | "choose another name, since a scenario in a file or the library has this one"
   no_request         | "give this scenario at least one write"
-  tenth_request      | "give a scenario at most nine writes"
-  bad_request        | "give write one word of at most 14 printable ASCII characters, and any offset as at N"
-  bad_offset         | "end the line with at and one offset from 0 to 9000, in plain digits"
+  too_many_requests  | "give a scenario at most {max_requests_in_words} writes"
+  bad_request        | "give write one word of at most {max_request_bytes} printable ASCII characters, and any offset as at N"
+  bad_offset         | "end the line with at and one offset from 0 to {max_given_offset}, in plain digits"
   empty_with_offset  | "put the request's text before at, since an empty request takes no offset"
   overlap            | "move this request, since it shares a byte with an earlier one in its scenario"
-  bad_summary        | "give summary at most 160 printable characters"
+  bad_summary        | "give summary at most {max_summary_chars} printable characters"
   second_summary     | "give a scenario at most one summary"
   bad_may_abandon    | "put nothing after may-abandon"
   second_may_abandon | "give a scenario at most one may-abandon"
-  bad_entry          | "give fault an entry number from 1 to 255, in plain digits"
+  bad_entry          | "give fault an entry number from 1 to {max_entries}, in plain digits"
   entry_taken        | "put all of this entry's effects on one fault line"
   no_effect          | "give the fault at least one of cut, stall, drop, reorder and delay"
   unknown_effect     | "use only the effects cut BYTES, stall TICKS, drop, reorder and delay TICKS"
   repeated_effect    | "give each effect at most once"
   second_delivery    | "give at most one of drop, reorder and delay"
-  bad_bytes          | "give cut a number of bytes from 0 to 255, in plain digits"
-  bad_ticks          | "give stall or delay a number of ticks from 1 to 255, in plain digits"
+  bad_bytes          | "give cut a number of bytes from 0 to {max_cut_bytes}, in plain digits"
+  bad_ticks          | "give stall or delay a number of ticks from 1 to {max_ticks}, in plain digits"
 }
 
 // Lines are numbered from 1.
@@ -38,7 +41,8 @@ const blanks = ascii_set(" \t")
 // A scenario whose lines are still being read.
 type Draft { line_number: Int, scenario: Scenario, has_summary: Bool = false }
 
-// The screens have room for no more than this.
+// The screens have room for no more than this. It has its own numbers, so that raising a limit
+// breaks a proof.
 spec fn is_within_limits(scenario: Scenario) -> Bool {
   1 <= scenario.name.size <= 30
     and scenario.layout.requests.size <= 9
@@ -116,7 +120,8 @@ fn split_first_word(line: Str) -> (Str, Str) {
 }
 
 fn Draft.new(line_number: Int, name: Str, edit taken: Set<Text>) -> Draft {
-  is_name = 1 <= name.size <= 30 and name.bytes.all(byte => byte is 'a'..='z' | '0'..='9' | '-')
+  is_name =
+    1 <= name.size <= max_name_size and name.bytes.all(byte => byte is 'a'..='z' | '0'..='9' | '-')
   if not is_name { fail Problem.bad_name }
   if taken.has(name) { fail Problem.name_taken }
   taken.add(name)
@@ -172,9 +177,12 @@ fn add_request(edit layout: Layout, words: Str) {
       }
   }
 
-  if layout.requests.size >= 9 { fail Problem.tenth_request }
+  if layout.requests.size >= max_requests { fail Problem.too_many_requests }
   (text, rest) = split_first_word(words)
-  if text.size > 14 or not text.bytes.all(byte => byte is '!'..='~') { fail Problem.bad_request }
+  if text.size > max_request_bytes or not text.bytes.all(byte => byte is '!'..='~') {
+    fail Problem.bad_request
+  }
+
   if text == "at" and rest.parse_digits(10) is not none { fail Problem.empty_with_offset }
   offset = if rest.is_empty() { layout.next_offset() } else { parse_offset(rest) }
   layout.add(Request { offset, bytes: text.bytes }) catch _ { fail Problem.overlap }
@@ -184,17 +192,13 @@ fn add_request(edit layout: Layout, words: Str) {
 fn parse_offset(words: Str) -> Size {
   (word, digits) = split_first_word(words)
   if word != "at" { fail Problem.bad_request }
-  offset = digits.parse_digits(10) else fail Problem.bad_offset
-  if offset > 9000 { fail Problem.bad_offset }
-  offset
+  parse_number(digits, 0, max_given_offset) else fail Problem.bad_offset
 }
 
 fn parse_summary(text: Str) -> Text {
   summary = text.replace("\t", " ")
-  if summary.char_count() > 160 or not summary.char_list().all(char => unicode.is_printable(char)) {
-    fail Problem.bad_summary
-  }
-
+  if summary.char_count() > max_summary_chars { fail Problem.bad_summary }
+  if not summary.char_list().all(char => unicode.is_printable(char)) { fail Problem.bad_summary }
   summary
 }
 
@@ -210,8 +214,8 @@ fn add_fault(edit script: List<Fault>, text: Str) {
   }
 
   (digits, effects) = split_first_word(text)
-  number = parse_number(digits, 1) else fail Problem.bad_entry
-  index = Int(number) - 1
+  number = parse_number(digits, 1, max_entries) else fail Problem.bad_entry
+  index = number - 1
 
   // Every effect changes something, so an entry that goes well has had no fault line.
   if (script.get(index) else no_fault) != no_fault { fail Problem.entry_taken }
@@ -227,7 +231,7 @@ fn parse_effects(text: Str) -> Fault {
     match next_word(edit rest) {
       "cut" => {
         if fault.cut is not none { fail Problem.repeated_effect }
-        fault.cut = Int(parse_number(next_word(edit rest), 0) else fail Problem.bad_bytes)
+        fault.cut = parse_cut(next_word(edit rest))
       }
       "stall" => {
         if fault.stall > 0 { fail Problem.repeated_effect }
@@ -255,10 +259,16 @@ fn set_delivery(edit fault: Fault, delivery: Delivery) {
   fault.delivery = delivery
 }
 
-fn parse_ticks(word: Str) -> u8 { parse_number(word, 1) else fail Problem.bad_ticks }
+fn parse_cut(word: Str) -> Size {
+  parse_number(word, 0, max_cut_bytes) else fail Problem.bad_bytes
+}
 
-// Accepts plain digits, from `least` to 255.
-fn parse_number(word: Str, least: u8) -> u8? {
-  number = try u8.of(try word.parse_digits(10))
-  if number >= least { number } else { none }
+fn parse_ticks(word: Str) -> u8 {
+  u8(parse_number(word, 1, max_ticks) else fail Problem.bad_ticks)
+}
+
+// Accepts plain digits, from `least` to `most`.
+fn parse_number(word: Str, least: Size, most: Size) -> Size? {
+  number = try word.parse_digits(10)
+  if least <= number <= most { number } else { none }
 }

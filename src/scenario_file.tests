@@ -115,7 +115,18 @@ test "names, summaries and requests are accepted up to their limits" {
   expect problem_with("summary  {letter.repeat(160)} ") is none
   expect problem_with("summary {letter.repeat(161)}") == :bad_summary
   expect mistake_in("scenario x\n" + "write\n".repeat(9)) is none
-  expect mistake_in("scenario x\n" + "write\n".repeat(10)) == (11, :tenth_request)
+  expect mistake_in("scenario x\n" + "write\n".repeat(10)) == (11, :too_many_requests)
+}
+
+test "a message gives the limit that was passed" {
+  expect Problem.bad_name.fix.contains("a name of 1 to 30 lowercase")
+  expect Problem.too_many_requests.fix.contains("at most nine writes")
+  expect Problem.bad_request.fix.contains("at most 14 printable")
+  expect Problem.bad_offset.fix.contains("offset from 0 to 9000,")
+  expect Problem.bad_summary.fix.contains("at most 160 printable")
+  expect Problem.bad_entry.fix.contains("entry number from 1 to 255,")
+  expect Problem.bad_bytes.fix.contains("bytes from 0 to 255,")
+  expect Problem.bad_ticks.fix.contains("ticks from 1 to 255,")
 }
 
 // The offset and the text of each request that these lines give.
