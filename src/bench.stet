@@ -8,35 +8,7 @@ import ./flight { Report }
 import ./format { Completion, Entry, Request }
 import ./ring { Fault, Ring, no_fault }
 import ./rules
-
-// Why a run was cut off.
-pub table Cutoff | words: Str {
-  out_of_turns   | "the client never finished"
-  full_ring      | "the client posted into a full ring"
-}
-
-// Entries are numbered from 0, in the order that they were posted.
-pub type Event =
-  | posted(number: Size, Entry)
-  | served(number: Size, Entry, Fault, Completion)
-  | reaped(Completion)
-  | ignored(Completion)
-  | reported(Report)
-  // Nothing follows this.
-  | cut_off(Cutoff)
-
-// An event, and the ring as it left it.
-pub data Step { tick: Int, event: Event, ring: Ring }
-
-// No byte has been stored twice or skipped, and a request that's called completed is all there.
-pub spec fn Step.keeps_bytes(self, requests: [Request]) -> Bool {
-  rules.holds_nothing_else(@ring.storage, requests) and every number, request in requests {
-    rules.has_no_duplicate_or_gap(@ring.storage, request)
-      and if rules.was_completed([@event], number) { rules.holds_exactly(@ring.storage, request) }
-  }
-}
-
-pub spec fn events_of(steps: [Step]) -> [Event] { steps.map(step => step.event) }
+import ./steps { Cutoff, Event, Step, events_of, ring_after }
 
 // The events have every entry that was posted, and account for every byte that was stored.
 pub spec fn tells_all(events: [Event], ring: Ring) -> Bool {
@@ -47,8 +19,6 @@ pub spec fn tells_all(events: [Event], ring: Ring) -> Bool {
       rules.bytes_served(events, request) == bytes_stored(ring, request)
     }
 }
-
-pub fn ring_after(steps: [Step]) -> Ring { steps.last()?.ring else Ring.new() }
 
 // A run is cut off once the client has taken this many turns for each request, with no fault from
 // the script in between. A turn is a post or a report that it's polled for, or a tick in which the
@@ -88,7 +58,7 @@ pub fn run(requests: [Request], script: [Fault], bug: Bug? = none) -> List<Step>
 
   // Rule 2 holds at every step, and a request that was completed stays whole.
   claim if bug is none and rules.are_apart(requests) {
-    every step in result { step.keeps_bytes(requests) }
+    every step in result { rules.keeps_bytes_at(step, requests) }
   }
 
   claim if bug is none and rules.are_apart(requests) {

@@ -1,10 +1,10 @@
 // The check without the screen. It prints a line for each run, and says whether any was bad.
-import ./bench { events_of, ring_after }
 import ./bugs { Bug }
 import ./narration
 import ./replay { Replay }
 import ./rules
 import ./scenario { Scenario }
+import ./steps { events_of, ring_after }
 import ./verdict { Rule }
 
 // Returns the exit code. Each run is a Replay, as on the screen, so the two can't disagree.

@@ -1,7 +1,8 @@
 import ./bench
+import ./steps { Step }
 import ./verdict
 
-fn steps_of(name: Str) -> List<bench.Step> {
+fn steps_of(name: Str) -> List<Step> {
   scenario = scenarios.first_where(each => each.name == name) else panic("there's no {name}")
   bench.run(scenario.layout.requests, scenario.script)
 }

@@ -1,7 +1,7 @@
 // Puts faults, events and verdicts into words.
-import ./bench { Event }
 import ./format { request_name }
 import ./ring { Fault, no_fault }
+import ./steps { Event }
 import ./verdict { Breach, Verdict }
 import ./warnings { Warnings }
 

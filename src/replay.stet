@@ -1,10 +1,11 @@
 // A finished run, and how much of it the user has stepped through.
-import ./bench { Event, Step, events_of, ring_after }
+import ./bench
 import ./bugs { Bug }
 import ./format { Request }
 import ./ring { Ring }
 import ./rules
 import ./scenario { Scenario }
+import ./steps { Event, Step, events_of, ring_after }
 import ./verdict { Verdict }
 import ./warnings { Warnings }
 
@@ -31,7 +32,7 @@ pub type Replay {
     rules.reports_each_once(@scenario.layout.requests, events_of(@steps))
   }
   claim if @bug is none {
-    every step in @steps { step.keeps_bytes(@scenario.layout.requests) }
+    every step in @steps { rules.keeps_bytes_at(step, @scenario.layout.requests) }
   }
   // Moving through a run never changes it.
   claim every method {

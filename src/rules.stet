@@ -2,8 +2,8 @@
 //
 // These are written apart from the verdict's code, which is proved to agree with them. Don't share
 // helpers between the two, since one slip would then change both.
-import ./bench { Event }
 import ./format { Completion, Entry, Request, Tag }
+import ./steps { Event, Step }
 import ./storage { Storage, history }
 
 pub spec fn keeps_all(requests: [Request], events: [Event], storage: Storage) -> Bool {
@@ -66,6 +66,15 @@ pub spec fn is_backed_by_bytes(event: Event, requests: [Request], earlier: [Even
       and report.ending is :completed
       and report.tag.request < requests.size {
     bytes_served(earlier, report.tag.request) >= requests[report.tag.request].bytes.size
+  }
+}
+
+// Rule 2 at one step: no byte has been stored twice or skipped, and a request that's called
+// completed is all there.
+pub spec fn keeps_bytes_at(step: Step, requests: [Request]) -> Bool {
+  holds_nothing_else(step.ring.storage, requests) and every number, request in requests {
+    has_no_duplicate_or_gap(step.ring.storage, request)
+      and if was_completed([step.event], number) { holds_exactly(step.ring.storage, request) }
   }
 }
 

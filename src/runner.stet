@@ -1,12 +1,12 @@
 // The second screen, where the user steps through a run and reads its verdict.
 import extra/term_ui as ui
 import extra/tui { Color, Run, Style }
-import ./bench { Event }
 import ./bugs { client_name }
 import ./narration
 import ./panels
 import ./replay { Replay }
 import ./ring { no_fault }
+import ./steps { Event }
 import ./verdict { Outcome, Rule, Verdict }
 import ./warnings { Warnings }
 

@@ -1,8 +1,8 @@
 // Judges a run by what crossed the ring and what reached storage. It never looks inside the client.
-import ./bench { Event }
 import ./flight { Ending }
 import ./format { Completion, Request, Tag }
 import ./rules { holds_exactly, holds_nothing_else }
+import ./steps { Event }
 import ./storage { Storage, history }
 
 pub table Rule  | words: Str {

@@ -1,9 +1,9 @@
 // The runs here are written by hand, so they can go wrong in ways that the ring and client don't.
-import ./bench { Cutoff }
 import ./flight { Report }
 import ./format { Write }
 import ./narration
 import ./ring { no_fault }
+import ./steps { Cutoff }
 
 type Run { events: List<Event> = [], storage: Storage = Storage.new() }
 

@@ -47,7 +47,7 @@ spec fn is_recorded(steps: [Step], ring: Ring) -> Bool {
 
 spec fn bytes_are_right(steps: [Step], ring: Ring, requests: [Request]) -> Bool {
   (if rules.are_apart(requests) {
-    every step in steps { step.keeps_bytes(requests) }
+    every step in steps { rules.keeps_bytes_at(step, requests) }
   })
     and every number, request in requests {
       if rules.was_completed(events_of(steps), number) {
