@@ -197,7 +197,7 @@ test "no planted bug does harm and passes" (
     :passed => expect is_harmless and abandoned.is_empty()
     :abandoned => expect is_harmless and not abandoned.is_empty()
     // A write at the wrong offset fails too, even if it happened to store nothing.
-    :failed => expect not is_harmless or judged.offsets is not none
+    :failed => expect not is_harmless or judged.exact_offsets is not none
   }
 }
 
@@ -259,8 +259,12 @@ test "saying completed keeps rule 2 at any step where the request is whole, and 
     var retold = copy events
     retold.insert(position, said)
     judged = verdict.judge(requests, retold, ring_after(steps).storage)
-    expect (judged.bytes is none) == is_whole and judged.offsets is none and judged.counts is none
-    expect judged.lost == :reported_again(number)  // The client's own report is there too.
+    expect (judged.exact_bytes is none) == is_whole
+      and judged.exact_offsets is none
+      and judged.honest_counts is none
+
+    // The client's own report is there too.
+    expect judged.full_accounting == :reported_again(number)
   }
 }
 

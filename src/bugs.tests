@@ -30,24 +30,26 @@ test "no bug shows on a healthy ring" {
 
 test "a short write catches a client that resumes at the wrong place" {
   restarted = judged(:restarts, "short-write")
-  expect restarted.offsets == :wrong_offset(a2, 1000, 1005) and restarted.bytes == :duplicate(1000)
+  expect restarted.exact_offsets == :wrong_offset(a2, 1000, 1005)
+    and restarted.exact_bytes == :duplicate(1000)
   skipped = judged(:skips_a_byte, "short-write")
-  expect skipped.offsets == :wrong_offset(a2, 1006, 1005) and skipped.bytes == :gap(1005)
-  expect judged(:ignores_count, "short-write").bytes == :gap(1005)
+  expect skipped.exact_offsets == :wrong_offset(a2, 1006, 1005)
+    and skipped.exact_bytes == :gap(1005)
+  expect judged(:ignores_count, "short-write").exact_bytes == :gap(1005)
 }
 
 test "a drop or a stall catches a blind retry" {
-  expect judged(:retries_blindly, "drop-completion").bytes == :duplicate(1000)
-  expect judged(:retries_blindly, "short-write-then-stall").bytes == :duplicate(1005)
+  expect judged(:retries_blindly, "drop-completion").exact_bytes == :duplicate(1000)
+  expect judged(:retries_blindly, "short-write-then-stall").exact_bytes == :duplicate(1005)
 }
 
 test "reordering catches a client that assumes order" {
-  expect judged(:assumes_order, "reorder-after-wrap").offsets
+  expect judged(:assumes_order, "reorder-after-wrap").exact_offsets
     == :wrong_offset(Tag { request: 4, attempt: 1 }, 1036, 1033)
 }
 
 test "a client that gives up quietly loses a submission" {
-  expect judged(:gives_up_quietly, "stall-until-abandoned").lost == :lost(a2)
+  expect judged(:gives_up_quietly, "stall-until-abandoned").full_accounting == :lost(a2)
 }
 
 test "a run that's cut off is judged on what had happened by then" {

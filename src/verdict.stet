@@ -5,11 +5,11 @@ import ./rules { holds_exactly, holds_nothing_else }
 import ./steps { Event }
 import ./storage { Storage, history }
 
-pub table Rule  | words: Str {
-  exact_offsets | "Resubmissions start at the exact offset"
-  exact_bytes   | "No byte is duplicated or skipped"
-  honest_counts | "No completion reports too many bytes"
-  nothing_lost  | "Every submission is accounted for"
+pub table Rule    | words: Str {
+  exact_offsets   | "Resubmissions start at the exact offset"
+  exact_bytes     | "No byte is duplicated or skipped"
+  honest_counts   | "No completion reports too many bytes"
+  full_accounting | "Every submission is accounted for"
 }
 
 pub type Breach =
@@ -36,21 +36,22 @@ fn Breach.bad_offset(self) -> Int {
 
 pub type Outcome = passed | abandoned | failed
 
-// Only the first breach of each rule is kept, since the later ones usually follow from it.
+// Each rule keeps one breach, since its others usually follow from that one. It's the earliest,
+// except where `storage_breach` and `accounting_breach` rank them.
 pub data Verdict {
-  offsets: Breach?,
-  bytes: Breach?,
-  counts: Breach?,
-  lost: Breach?,
+  exact_offsets: Breach?,
+  exact_bytes: Breach?,
+  honest_counts: Breach?,
+  full_accounting: Breach?,
   abandoned_count: Size,
 }
 
 pub fn Verdict.breach_of(self, rule: Rule) -> Breach? {
   match rule {
-    :exact_offsets => @offsets
-    :exact_bytes => @bytes
-    :honest_counts => @counts
-    :nothing_lost => @lost
+    :exact_offsets => @exact_offsets
+    :exact_bytes => @exact_bytes
+    :honest_counts => @honest_counts
+    :full_accounting => @full_accounting
   }
 }
 
@@ -72,7 +73,7 @@ pub spec fn Verdict.is_right_for(
   (@breach_of(:exact_offsets) is none) == rules.keeps_offsets(requests, events)
     and (@breach_of(:exact_bytes) is none) == rules.keeps_bytes(requests, events, storage)
     and (@breach_of(:honest_counts) is none) == rules.keeps_counts(events)
-    and (@breach_of(:nothing_lost) is none) == rules.accounts_for_all(requests, events)
+    and (@breach_of(:full_accounting) is none) == rules.accounts_for_all(requests, events)
     and @abandoned_count == abandoned
     and (@outcome() is :failed) == not is_kept
     and (@outcome() is :passed) == (is_kept and abandoned == 0)
@@ -95,7 +96,8 @@ pub fn judge(requests: [Request], events: [Event], storage: Storage) -> Verdict 
   }
 
   // No request has a bad byte below the one that's named.
-  claim if result.bytes is some(:duplicate(at) | :gap(at) | :wrong_byte(at) | :stray_byte(at)) {
+  claim if result.exact_bytes
+      is some(:duplicate(at) | :gap(at) | :wrong_byte(at) | :stray_byte(at)) {
     every number, request in requests {
       rules.is_right_below(storage, request, rules.was_abandoned(events, number), at)
     }
@@ -123,10 +125,10 @@ pub fn judge(requests: [Request], events: [Event], storage: Storage) -> Verdict 
 
   abandoned = List.filled_by(requests.size, number => is_abandoned(number, events))
   Verdict {
-    offsets: offset_breach(requests, events),
-    bytes: storage_breach(requests, abandoned, storage) else early_report(requests, events),
-    counts: count_breach(events),
-    lost: accounting_breach(requests, events),
+    exact_offsets: offset_breach(requests, events),
+    exact_bytes: storage_breach(requests, abandoned, storage) else early_report(requests, events),
+    honest_counts: count_breach(events),
+    full_accounting: accounting_breach(requests, events),
     abandoned_count: abandoned.count(each => each),
   }
 }
@@ -157,18 +159,19 @@ fn offset_breach(requests: [Request], events: [Event]) -> Breach? {
   for index, event in events {
     :posted(_, :write(write)) = event else continue
     request = requests.get(write.tag.request) else return :unknown_request(write.tag)
-    expected = request.offset + events[..index].sum(each => bytes_stored(each, write.tag.request))
+    expected = request.offset + bytes_served(events[..index], write.tag.request)
     if write.offset != expected { return :wrong_offset(write.tag, write.offset, expected) }
   }
 
   none
 }
 
-fn bytes_stored(event: Event, request: Size) -> Int {
-  match event {
+// rules.stet has its own version of this on purpose, so that a slip in one can't change both.
+fn bytes_served(events: [Event], request: Size) -> Int {
+  events.sum(event => match event {
     :served(_, :write(write), _, completion) if write.tag.request == request => completion.count
     else => 0
-  }
+  })
 }
 
 // Names the bad byte with the lowest offset, in a request or in a gap between two. A stray byte
@@ -281,8 +284,9 @@ fn early_report(requests: [Request], events: [Event]) -> Breach? {
     if report.ending is not :completed { continue }
     number = report.tag.request
     request = requests.get(number) else continue
-    stored = events[..index].sum(each => bytes_stored(each, number))
-    if stored < request.bytes.size { return :completed_early(number) }
+    if bytes_served(events[..index], number) < request.bytes.size {
+      return :completed_early(number)
+    }
   }
 
   none
@@ -305,6 +309,7 @@ fn count_breach(events: [Event]) -> Breach? {
   none
 }
 
+// A lost submission comes first, then a wrong number of reports, and then a run that was cut off.
 fn accounting_breach(requests: [Request], events: [Event]) -> Breach? {
   claim (result is none) == rules.accounts_for_all(requests, events)
 

@@ -64,7 +64,7 @@ test "bytes that are missing, wrong or outside every request fail" {
 fn bad_byte_after(writes: [(Size, Str)]) -> Breach? {
   var storage = Storage.new()
   for (offset, text) in writes { storage.store(offset, text) }
-  judge([30, 10, 20].map(offset => Request { offset, bytes: "ab".bytes }), [], storage).bytes
+  judge([30, 10, 20].map(offset => Request { offset, bytes: "ab".bytes }), [], storage).exact_bytes
 }
 
 test "the lowest bad byte is named, whatever the order of the requests" {
@@ -125,7 +125,7 @@ test "any one rule fails a run, even with every byte in place" {
   (rule, run) = each(
     (Rule.exact_offsets, half_done().write(1, 10, "abcd", 0).write(2, 12, "cd", 2).end(2)),
     (Rule.honest_counts, whole.then(:reaped(Completion { tag: tag(1), count: 3 })).end(1)),
-    (Rule.nothing_lost, whole),
+    (Rule.full_accounting, whole),
   )
 
   expect Rule.all.filter(each => run.verdict().breach_of(each) is not none) == [rule]
@@ -171,7 +171,7 @@ fn Run.after_reports(take self, numbers: [Size]) -> Breach? {
     @events.push(:reported(Report { tag: Tag { request, attempt: 0 }, ending: :completed }))
   }
 
-  judge(List.filled(3, Request { offset: 10, bytes: [] }), @events, @storage).lost
+  judge(List.filled(3, Request { offset: 10, bytes: [] }), @events, @storage).full_accounting
 }
 
 test "the fourth rule names a lost submission, then a report too many, then a missing one" {
