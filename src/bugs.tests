@@ -1,4 +1,5 @@
 import ./format { Tag }
+import ./helpers { bad_byte }
 import ./library
 import ./narration
 import ./replay { Replay }
@@ -31,16 +32,17 @@ test "no bug shows on a healthy ring" {
 test "a short write catches a client that resumes at the wrong place" {
   restarted = judged(:restarts, "short-write")
   expect restarted.exact_offsets == :wrong_offset(a2, 1000, 1005)
-    and restarted.exact_bytes == :duplicate(1000)
+    and restarted.exact_bytes == bad_byte(:duplicate, 1000)
   skipped = judged(:skips_a_byte, "short-write")
   expect skipped.exact_offsets == :wrong_offset(a2, 1006, 1005)
-    and skipped.exact_bytes == :gap(1005)
-  expect judged(:ignores_count, "short-write").exact_bytes == :gap(1005)
+    and skipped.exact_bytes == bad_byte(:gap, 1005)
+  expect judged(:ignores_count, "short-write").exact_bytes == bad_byte(:gap, 1005)
 }
 
 test "a drop or a stall catches a blind retry" {
-  expect judged(:retries_blindly, "drop-completion").exact_bytes == :duplicate(1000)
-  expect judged(:retries_blindly, "short-write-then-stall").exact_bytes == :duplicate(1005)
+  expect judged(:retries_blindly, "drop-completion").exact_bytes == bad_byte(:duplicate, 1000)
+  expect judged(:retries_blindly, "short-write-then-stall").exact_bytes
+    == bad_byte(:duplicate, 1005)
 }
 
 test "reordering catches a client that assumes order" {

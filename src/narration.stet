@@ -2,7 +2,7 @@
 import ./format { request_name }
 import ./ring { Fault, no_fault }
 import ./steps { Event }
-import ./verdict { Breach, Verdict }
+import ./verdict { Breach, Flaw, Verdict }
 import ./warnings { Warnings }
 
 fn byte_count(count: Size) -> Text { count.with_noun("byte", "bytes") }
@@ -70,10 +70,7 @@ pub fn describe_breach(breach: Breach) -> Text {
   match breach {
     :wrong_offset(tag, offset, expected) => "{tag} is at {offset}, not {expected}"
     :unknown_request(tag) => "nobody asked for {tag}"
-    :duplicate(offset) => "{offset} was written more than once"
-    :gap(offset) => "{offset} was never written"
-    :wrong_byte(offset) => "{offset} holds the wrong byte"
-    :stray_byte(offset) => "{offset} is outside every request"
+    :bad_byte(bad) => "{bad.offset} {describe_flaw(bad.flaw)}"
     :completed_early(request) => "{request_name(request)} was reported completed too soon"
     :overcount(completion) => "{completion.tag} reported {byte_count(completion.count)}"
     :lost(tag) => "{tag} was silently lost"
@@ -82,6 +79,13 @@ pub fn describe_breach(breach: Breach) -> Text {
     :never_reported(request) => "{request_name(request)} was never reported"
     :never_finished => "the client never finished"
   }
+}
+
+table describe_flaw(flaw: Flaw) -> Str {
+  :duplicate => "was written more than once"
+  :gap       => "was never written"
+  :wrong     => "holds the wrong byte"
+  :stray     => "is outside every request"
 }
 
 expect describe_fault(no_fault) == ""

@@ -1,14 +1,15 @@
 import ./format { Completion, Tag }
+import ./helpers { bad_byte }
 
 const a2 = Tag { request: 0, attempt: 1 }
 
 test describe_breach {
   :wrong_offset(a2, 7, 9)                      => "A2 is at 7, not 9"
   :unknown_request(a2)                         => "nobody asked for A2"
-  :duplicate(7)                                => "7 was written more than once"
-  :gap(7)                                      => "7 was never written"
-  :wrong_byte(7)                               => "7 holds the wrong byte"
-  :stray_byte(7)                               => "7 is outside every request"
+  bad_byte(:duplicate, 7)                      => "7 was written more than once"
+  bad_byte(:gap, 7)                            => "7 was never written"
+  bad_byte(:wrong, 7)                          => "7 holds the wrong byte"
+  bad_byte(:stray, 7)                          => "7 is outside every request"
   :completed_early(1)                          => "B was reported completed too soon"
   :overcount(Completion { tag: a2, count: 9 }) => "A2 reported 9 bytes"
   :lost(a2)                                    => "A2 was silently lost"

@@ -12,13 +12,17 @@ pub table Rule    | words: Str {
   full_accounting | "Every submission is accounted for"
 }
 
+// What's wrong with one byte of storage.
+pub type Flaw = duplicate | gap | wrong | stray
+
+pub data BadByte { flaw: Flaw, offset: Int }
+
+pub fn BadByte.new(flaw: Flaw, offset: Int) -> BadByte { BadByte { flaw, offset } }
+
 pub type Breach =
   | wrong_offset(Tag, offset: Int, expected: Int)
   | unknown_request(Tag)
-  | duplicate(offset: Int)
-  | gap(offset: Int)
-  | wrong_byte(offset: Int)
-  | stray_byte(offset: Int)
+  | bad_byte(BadByte)
   | completed_early(request: Size)
   | overcount(Completion)
   | lost(Tag)
@@ -27,17 +31,10 @@ pub type Breach =
   | never_reported(request: Size)
   | never_finished
 
-fn Breach.bad_offset(self) -> Int {
-  match self {
-    :duplicate(offset) | :gap(offset) | :wrong_byte(offset) | :stray_byte(offset) => offset
-    else => panic("only a breach that's about one byte is asked for its offset")
-  }
-}
-
 pub type Outcome = passed | abandoned | failed
 
 // Each rule keeps one breach, since its others usually follow from that one. It's the earliest,
-// except where `storage_breach` and `accounting_breach` rank them.
+// except where `bad_byte_to_name` and `accounting_breach` rank them.
 pub data Verdict {
   exact_offsets: Breach?,
   exact_bytes: Breach?,
@@ -96,10 +93,9 @@ pub fn judge(requests: [Request], events: [Event], storage: Storage) -> Verdict 
   }
 
   // No request has a bad byte below the one that's named.
-  claim if result.exact_bytes
-      is some(:duplicate(at) | :gap(at) | :wrong_byte(at) | :stray_byte(at)) {
+  claim if result.exact_bytes is some(:bad_byte(bad)) {
     every number, request in requests {
-      rules.is_right_below(storage, request, rules.was_abandoned(events, number), at)
+      rules.is_right_below(storage, request, rules.was_abandoned(events, number), bad.offset)
     }
   }
 
@@ -123,13 +119,12 @@ pub fn judge(requests: [Request], events: [Event], storage: Storage) -> Verdict 
     }
   }
 
-  abandoned = List.filled_by(requests.size, number => is_abandoned(number, events))
   Verdict {
     exact_offsets: offset_breach(requests, events),
-    exact_bytes: storage_breach(requests, abandoned, storage) else early_report(requests, events),
+    exact_bytes: byte_breach(requests, events, storage),
     honest_counts: count_breach(events),
     full_accounting: accounting_breach(requests, events),
-    abandoned_count: abandoned.count(each => each),
+    abandoned_count: count_abandoned(requests, events),
   }
 }
 
@@ -153,6 +148,10 @@ fn is_abandoned(request: Size, events: [Event]) -> Bool {
   ending_of(request, events) is some(:abandoned(_))
 }
 
+fn count_abandoned(requests: [Request], events: [Event]) -> Size {
+  List.filled_by(requests.size, number => is_abandoned(number, events)).count(each => each)
+}
+
 fn offset_breach(requests: [Request], events: [Event]) -> Breach? {
   claim (result is none) == rules.keeps_offsets(requests, events)
 
@@ -174,82 +173,62 @@ fn bytes_served(events: [Event], request: Size) -> Int {
   })
 }
 
-// Names the bad byte with the lowest offset, in a request or in a gap between two. A stray byte
-// that's below or above them all comes after those.
-fn storage_breach(requests: [Request], abandoned: [Bool], storage: Storage) -> Breach? {
-  require abandoned.size == requests.size
+fn byte_breach(requests: [Request], events: [Event], storage: Storage) -> Breach? {
+  bad = bad_byte_to_name(requests, events, storage) else return early_report(requests, events)
+  :bad_byte(bad)
+}
+
+// Returns the bad byte with the lowest offset, in a request or in a gap between two. If there's
+// none, it's the earliest stray byte below or above them all.
+fn bad_byte_to_name(requests: [Request], events: [Event], storage: Storage) -> BadByte? {
   claim (result is none)
     == (holds_nothing_else(storage, requests) and every number, request in requests {
-      if abandoned[number] {
+      if rules.was_abandoned(events, number) {
         rules.has_no_duplicate_or_gap(storage, request)
       } else {
         holds_exactly(storage, request)
       }
     })
 
-  claim if result is some(breach) {
+  claim if result is some(bad) {
     every number, request in requests {
-      rules.is_right_below(storage, request, abandoned[number], breach.bad_offset())
+      rules.is_right_below(storage, request, rules.was_abandoned(events, number), bad.offset)
     }
   }
 
-  requested = lowest_request_breach(requests, abandoned, storage)
-  strays = stray_offsets(requests, storage)
-  in_gaps = strays.filter(offset => {
-    requests.any(below => below.offset < offset) and requests.any(above => offset < above.offset)
+  in_requests = List.filled_by(requests.size, number => {
+    first_bad_byte(requests[number], storage, is_abandoned(number, events))
   })
 
-  if in_gaps.min() is some(stray) {
-    if requested is some(breach) and breach.bad_offset() < stray { return breach }
-    return :stray_byte(stray)
-  }
-
-  requested else :stray_byte(try strays.first())
+  strays = stray_bytes(requests, storage)
+  in_gaps = strays.filter(stray => is_between_requests(stray.offset, requests))
+  candidates = in_requests.filter_map(bad => bad) + in_gaps
+  candidates.min_by(bad => bad.offset) else strays.first()
 }
 
 // They're in the order that they were first written.
-fn stray_offsets(requests: [Request], storage: Storage) -> List<Int> {
+fn stray_bytes(requests: [Request], storage: Storage) -> List<BadByte> {
   claim result.is_empty() == holds_nothing_else(storage, requests)
 
-  storage.writes.keys().filter(offset => {
+  offsets = storage.writes.keys().filter(offset => {
     not requests.any(request => 0 <= offset - request.offset < request.bytes.size)
   })
+
+  offsets.map(offset => BadByte(:stray, offset))
 }
 
-fn lowest_request_breach(requests: [Request], abandoned: [Bool], storage: Storage) -> Breach? {
-  require abandoned.size == requests.size
-  claim (result is none) == every number, request in requests {
-    if abandoned[number] {
-      rules.has_no_duplicate_or_gap(storage, request)
-    } else {
-      holds_exactly(storage, request)
-    }
-  }
-
-  claim if result is some(breach) {
-    every number, request in requests {
-      rules.is_right_below(storage, request, abandoned[number], breach.bad_offset())
-    }
-  }
-
-  var lowest: Breach? = none
-  for number, request in requests {
-    breach = request_breach(request, storage, abandoned[number]) else continue
-    if lowest is some(earlier) and earlier.bad_offset() <= breach.bad_offset() { continue }
-    lowest = breach
-  }
-
-  lowest
+fn is_between_requests(offset: Int, requests: [Request]) -> Bool {
+  requests.any(below => below.offset < offset) and requests.any(above => offset < above.offset)
 }
 
-fn request_breach(request: Request, storage: Storage, may_stop_short: Bool) -> Breach? {
+fn first_bad_byte(request: Request, storage: Storage, may_stop_short: Bool) -> BadByte? {
   claim if not may_stop_short { (result is none) == holds_exactly(storage, request) }
   claim if may_stop_short {
     (result is none) == rules.has_no_duplicate_or_gap(storage, request)
   }
 
-  claim if result is some(breach) {
-    rules.is_right_below(storage, request, may_stop_short, breach.bad_offset())
+  claim if result is some(bad) {
+    rules.is_right_below(storage, request, may_stop_short, bad.offset)
   }
 
   var first_missing: Int? = none
@@ -266,13 +245,13 @@ fn request_breach(request: Request, storage: Storage, may_stop_short: Bool) -> B
     offset = request.offset + index
     match storage.written_at(offset) {
       [] => if first_missing is none { first_missing = offset }
-      _ if first_missing is some(missing) => return :gap(missing)
-      [stored] => if stored != byte { return :wrong_byte(offset) }
-      else => return :duplicate(offset)
+      _ if first_missing is some(missing) => return BadByte(:gap, missing)
+      [stored] => if stored != byte { return BadByte(:wrong, offset) }
+      else => return BadByte(:duplicate, offset)
     }
   }
 
-  if may_stop_short { none } else { :gap(try first_missing) }
+  if may_stop_short { none } else { BadByte(:gap, try first_missing) }
 }
 
 // The final storage can't show this, since the missing bytes may have arrived after the report.

@@ -1,6 +1,7 @@
 // The runs here are written by hand, so they can go wrong in ways that the ring and client don't.
 import ./flight { Report }
 import ./format { Write }
+import ./helpers { bad_byte }
 import ./narration
 import ./ring { no_fault }
 import ./steps { Cutoff }
@@ -48,16 +49,16 @@ test "an exact resubmission passes, and a query's answer isn't counted as more b
 
 test "a resubmission that's early or late fails" {
   early = half_done().write(1, 11, "bcd", 3).end(1)
-  expect early.breaches() == [:wrong_offset(tag(1), 11, 12), :duplicate(11)]
+  expect early.breaches() == [:wrong_offset(tag(1), 11, 12), bad_byte(:duplicate, 11)]
   expect early.verdict().outcome() == :failed
   late = half_done().write(1, 13, "d", 1).end(1)
-  expect late.breaches() == [:wrong_offset(tag(1), 13, 12), :gap(12)]
+  expect late.breaches() == [:wrong_offset(tag(1), 13, 12), bad_byte(:gap, 12)]
 }
 
 test "bytes that are missing, wrong or outside every request fail" {
-  expect half_done().end(0).breaches() == [:gap(12)]
-  expect half_done().write(1, 12, "ab", 2).end(1).breaches() == [:wrong_byte(12)]
-  expect half_done().write(1, 12, "cde", 3).end(1).breaches() == [:stray_byte(14)]
+  expect half_done().end(0).breaches() == [bad_byte(:gap, 12)]
+  expect half_done().write(1, 12, "ab", 2).end(1).breaches() == [bad_byte(:wrong, 12)]
+  expect half_done().write(1, 12, "cde", 3).end(1).breaches() == [bad_byte(:stray, 14)]
 }
 
 // Returns the byte that's named, if "ab" was asked for at 30, 10 and 20, and these were stored.
@@ -69,29 +70,29 @@ fn bad_byte_after(writes: [(Size, Str)]) -> Breach? {
 
 test "the lowest bad byte is named, whatever the order of the requests" {
   expect bad_byte_after([(30, "ab"), (10, "ab"), (20, "ab")]) is none
-  expect bad_byte_after([]) == :gap(10)
-  expect bad_byte_after([(30, "a"), (10, "ab"), (20, "ax")]) == :wrong_byte(21)
-  expect bad_byte_after([(30, "xb"), (10, "ab"), (11, "b"), (20, "a")]) == :duplicate(11)
+  expect bad_byte_after([]) == bad_byte(:gap, 10)
+  expect bad_byte_after([(30, "a"), (10, "ab"), (20, "ax")]) == bad_byte(:wrong, 21)
+  expect bad_byte_after([(30, "xb"), (10, "ab"), (11, "b"), (20, "a")]) == bad_byte(:duplicate, 11)
 }
 
 test "a stray byte in a gap is named if it's the lowest" {
-  expect bad_byte_after([(20, "abc"), (10, "abc")]) == :stray_byte(12)
-  expect bad_byte_after([(20, "abc"), (10, "a")]) == :gap(11)
-  expect bad_byte_after([(30, "abc"), (20, "abc"), (10, "ab")]) == :stray_byte(22)
+  expect bad_byte_after([(20, "abc"), (10, "abc")]) == bad_byte(:stray, 12)
+  expect bad_byte_after([(20, "abc"), (10, "a")]) == bad_byte(:gap, 11)
+  expect bad_byte_after([(30, "abc"), (20, "abc"), (10, "ab")]) == bad_byte(:stray, 22)
 }
 
 test "a stray byte beyond all the requests is named only if no other is bad" {
-  expect bad_byte_after([(0, "ab"), (10, "ab"), (20, "ab")]) == :gap(30)
-  expect bad_byte_after([(30, "abc"), (0, "ab"), (10, "ab"), (20, "ab")]) == :stray_byte(32)
+  expect bad_byte_after([(0, "ab"), (10, "ab"), (20, "ab")]) == bad_byte(:gap, 30)
+  expect bad_byte_after([(30, "abc"), (0, "ab"), (10, "ab"), (20, "ab")]) == bad_byte(:stray, 32)
 }
 
 test "an abandoned request may stop short, but may not have a hole or a duplicate" {
   given_up = Ending.abandoned(:no_answer)
   expect half_done().end(each(0, 1), given_up).verdict().outcome() == :abandoned
-  expect half_done().write(1, 13, "d", 1).end(1, given_up).breaches().has(:gap(12))
-  expect half_done().write(1, 11, "b", 1).end(1, given_up).breaches().has(:duplicate(11))
-  expect half_done().end(0).end(0, given_up).breaches() == [:gap(12), :reported_again(0)]
-  expect half_done().end(0, given_up).end(0).breaches() == [:gap(12), :reported_again(0)]
+  expect half_done().write(1, 13, "d", 1).end(1, given_up).breaches().has(bad_byte(:gap, 12))
+  expect half_done().write(1, 11, "b", 1).end(1, given_up).breaches().has(bad_byte(:duplicate, 11))
+  expect half_done().end(0).end(0, given_up).breaches() == [bad_byte(:gap, 12), :reported_again(0)]
+  expect half_done().end(0, given_up).end(0).breaches() == [bad_byte(:gap, 12), :reported_again(0)]
 }
 
 test "a request that's called completed too soon fails, though the rest is stored later" {
@@ -114,10 +115,10 @@ test "a submission that's never reported is lost, even if its bytes arrived" {
 }
 
 test "a request that's never submitted fails, and so does a write that nobody asked for" {
-  expect Run {}.breaches() == [:gap(10), :never_reported(0)]
+  expect Run {}.breaches() == [bad_byte(:gap, 10), :never_reported(0)]
   run = half_done().end(0)
   expect judge([], run.events, run.storage).breaches()
-    == [:unknown_request(tag(0)), :stray_byte(10), :never_requested(0)]
+    == [:unknown_request(tag(0)), bad_byte(:stray, 10), :never_requested(0)]
 }
 
 test "any one rule fails a run, even with every byte in place" {
