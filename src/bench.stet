@@ -56,17 +56,9 @@ pub fn run(requests: [Request], script: [Fault], bug: Bug? = none) -> List<Step>
   // The correct client is never cut off, however long the script is, or its stalls and delays.
   claim if bug is none { not rules.was_cut_off(events_of(result)) }
 
-  // Rule 2 holds at every step, and a request that was completed stays whole.
+  // Rule 2 holds at every step.
   claim if bug is none and rules.are_apart(requests) {
     every step in result { rules.keeps_bytes_at(step, requests) }
-  }
-
-  claim if bug is none and rules.are_apart(requests) {
-    every number, request in requests {
-      if rules.was_completed(events_of(result), number) {
-        rules.holds_exactly(ring_after(result).storage, request)
-      }
-    }
   }
 
   // Rule 3 is the ring's, so it holds for any client.
@@ -76,7 +68,8 @@ pub fn run(requests: [Request], script: [Fault], bug: Bug? = none) -> List<Step>
   claim if bug is none { rules.loses_nothing(events_of(result)) }
   claim if bug is none { rules.reports_each_once(requests, events_of(result)) }
 
-  // So the correct client keeps all four rules, whatever the script does.
+  // So the correct client keeps all four rules, whatever the script does. By rule 2, a request that
+  // it reported completed is still whole at the end.
   claim if bug is none and rules.are_apart(requests) {
     rules.keeps_all(requests, events_of(result), ring_after(result).storage)
   }

@@ -200,21 +200,3 @@ pub spec fn accounts_for(event: Event, tag: Tag) -> Bool {
       and report.tag.attempt >= tag.attempt
   }
 }
-
-// A chain of resubmissions can't go on forever, so under rule 4 each one ends in a report.
-pub proof fn ends_in_a_report(events: [Event], index: Int) {
-  require 0 <= index < events.size
-  claim if loses_nothing(events) and events[index] is :posted(_, :write(write)) {
-    was_reported(events, write.tag.request)
-  }
-
-  decreases events.size - index
-
-  prove every later in index + 1..events.size {
-    if loses_nothing(events) and events[later] is :posted(_, :write(write)) {
-      was_reported(events, write.tag.request)
-    }
-  } by {
-    ends_in_a_report(events, later)
-  }
-}

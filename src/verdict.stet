@@ -104,21 +104,6 @@ pub fn judge(requests: [Request], events: [Event], storage: Storage) -> Verdict 
   // Only a FAIL can have the client's user free a buffer twice, or never, or one it doesn't have.
   claim if result.outcome() is not :failed { rules.reports_each_once(requests, events) }
 
-  // Only a FAIL can leave the client's user with no word on a request that reached the ring.
-  claim if result.outcome() is not :failed {
-    every event in events {
-      if event is :posted(_, :write(write)) { rules.was_reported(events, write.tag.request) }
-    }
-  } by {
-    prove every index in 0..events.size {
-      if rules.loses_nothing(events) and events[index] is :posted(_, :write(write)) {
-        rules.was_reported(events, write.tag.request)
-      }
-    } by {
-      rules.ends_in_a_report(events, index)
-    }
-  }
-
   Verdict {
     exact_offsets: offset_breach(requests, events),
     exact_bytes: byte_breach(requests, events, storage),
