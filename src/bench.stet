@@ -100,6 +100,9 @@ pub fn run(requests: [Request], script: [Fault], bug: Bug? = none) -> List<Step>
 
   // Only a client that was cut off has anything left, and its user never hears of that.
   _ = client.close()
+
+  // Rule 2 asks for all the bytes of any request that wasn't abandoned. This shows that each one
+  // was reported, and so that the others were completed. The proof is slower without it.
   prove if bug is none {
     every number in 0..requests.size { rules.was_reported(events_of(bench.steps), number) }
   } by {
@@ -118,6 +121,15 @@ fn Bench.record(edit self, take event: Event) {
 fn Bench.is_out_of_turns(self) -> Bool { @turns >= @turn_limit }
 
 fn Bench.client_time(self) -> Int { @bug?.misread_time(@now) else @now }
+
+fn Bench.post(edit self, entry: Entry) {
+  proved require is_recorded(@steps, @ring)
+  claim is_recorded(@steps, @ring)
+
+  number = @ring.posted.size
+  @ring.post(entry)
+  @record(:posted(number, entry))
+}
 
 fn Bench.report(edit self, report: Report) {
   if @bug is some(bug) and bug.hides(report) { return }
@@ -141,28 +153,20 @@ fn Bench.post_all(edit self, edit client: Client) -> Cutoff? {
     invariant @has_enough_turns(client)
 
     @turns += 1
+    spec earlier = @steps
+
+    // The order of the first two arms is a rule. A query that a bug answers for itself is never
+    // posted, so a full ring mustn't cut the run off for it.
     match action {
       :post(entry) if @bug is some(bug) and bug.invented_answer(entry) is some(answer) =>
         @tell(edit client, answer)
       :post(_) if not @ring.has_room() => return :full_ring
-      :post(entry) => {
-        number = @ring.posted.size
-        @ring.post(entry)
-
-        // Without this step, the proof needs the longer search.
-        prove if @bug is none { agree(client, @ring) }
-        spec earlier = @steps
-        @record(:posted(number, entry))
-        proof one_more_step(earlier, @steps, client)
-        proof sound_by_parts(self, client)
-      }
-      :report(report) => {
-        spec earlier = @steps
-        @report(report)
-        proof one_more_step(earlier, @steps, client)
-        proof sound_by_parts(self, client)
-      }
+      :post(entry) => @post(entry)
+      :report(report) => @report(report)
     }
+
+    proof one_more_step(earlier, @steps, client)
+    proof sound_by_parts(self, client)
   }
 
   if @is_out_of_turns() { :out_of_turns } else { none }
