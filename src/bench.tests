@@ -1,19 +1,20 @@
 import ./format { Tag }
+import ./helpers { DrawnFault, script_of, story, verdict_of }
 import ./layout { Layout }
-import ./narration
-import ./ring { Delivery }
-import ./storage { Storage }
 import ./verdict
 
 const one_request = [Request { offset: 100, bytes: "abcdefgh".bytes }]
 
-fn story(script: [Fault], requests: [Request] = one_request) -> Text {
-  steps = run(requests, script)
-  steps.map(step => "{step.tick} {narration.describe_event(step.event)}").join("\n")
+fn requests_for(payloads: [Text]) -> List<Request> {
+  Layout.end_to_end(payloads.first_items(7)).requests
+}
+
+fn outcome(requests: [Request], script: [Fault], bug: Bug? = none) -> verdict.Outcome {
+  verdict_of(requests, run(requests, script, bug)).outcome()
 }
 
 test "a short write whose completion is dropped is queried, and then resubmitted" {
-  expect story([Fault { cut: 3, delivery: :dropped }]) == """
+  expect story(run(one_request, [Fault { cut: 3, delivery: :dropped }])) == """
     0 client submits A1: 8 bytes at 100
     0 ring stores 3 of A1's 8 bytes [cut to 3 bytes, drop]
     8 client times out and queries A1
@@ -27,7 +28,7 @@ test "a short write whose completion is dropped is queried, and then resubmitted
 }
 
 test "a completion that comes after its query's answer is ignored" {
-  expect story([Fault { delivery: :delayed(20) }]).ends_with("""
+  expect story(run(one_request, [Fault { delivery: :delayed(20) }])).ends_with("""
     8 client reports A completed
     20 completion for A1: 8 bytes
     20 client ignores it, since A1 isn't in flight
@@ -37,7 +38,7 @@ test "a completion that comes after its query's answer is ignored" {
 test "a completion that's due as its timeout ends comes after the query" {
   requests = requests_for(["abcdef"])
   just_in_time = [Fault { cut: 2, delivery: :delayed(7) }]
-  expect story(just_in_time, requests) == """
+  expect story(run(requests, just_in_time)) == """
     0 client submits A1: 6 bytes at 1000
     0 ring stores 2 of A1's 6 bytes [cut to 2 bytes, delay 7]
     7 completion for A1: 2 bytes
@@ -48,7 +49,7 @@ test "a completion that's due as its timeout ends comes after the query" {
     """
 
   just_late = [Fault { cut: 2, delivery: :delayed(8) }]
-  expect story(just_late, requests) == """
+  expect story(run(requests, just_late)) == """
     0 client submits A1: 6 bytes at 1000
     0 ring stores 2 of A1's 6 bytes [cut to 2 bytes, delay 8]
     8 client times out and queries A1
@@ -68,7 +69,7 @@ test "a completion that's due as its timeout ends comes after the query" {
 test "the client doesn't give up while a full ring holds back its last query" {
   requests = requests_for(["abc", "def"])
   script = [Fault { delivery: :dropped, stall: 255 }]
-  lines = story(script, requests).lines().map(line => copy line)
+  lines = story(run(requests, script)).lines().map(line => copy line)
   expect lines.filter(line => line.contains("queries") or line.contains("reports")) == [
     "8 client times out and queries A1",
     "8 client times out and queries B1",
@@ -82,7 +83,7 @@ test "the client doesn't give up while a full ring holds back its last query" {
 }
 
 test "a write that's abandoned during a stall is still served" {
-  expect story([Fault { cut: 3, stall: 40 }]).contains("""
+  expect story(run(one_request, [Fault { cut: 3, stall: 40 }])).contains("""
     33 client abandons A2: no answer came
     41 ring stores 5 of A2's 5 bytes
     """)
@@ -123,7 +124,7 @@ test "a silent client gets 100 turns for each request, from the script's latest 
 
 test "a client that waits forever is cut off only if what it waits for will never come" (
   payloads: List<Text>,
-  faults: List<SmallFault>,
+  faults: List<DrawnFault>,
 ) {
   requests = requests_for(payloads)
   steps = run(requests, script_of(faults), :waits_forever)
@@ -135,26 +136,13 @@ test "a client that waits forever is cut off only if what it waits for will neve
 
 expect run([], [Fault { stall: 9 }]).is_empty()
 
-// Small numbers, so that writes really are cut short, and delays fall on both sides of a timeout.
-type Cut = Size where it <= 4
-type Wait = u8 where it <= 40
-data SmallFault { cut: Cut?, delivery: Delivery, stall: Wait }
-
-fn requests_for(payloads: [Text]) -> List<Request> {
-  Layout.end_to_end(payloads.first_items(7)).requests
-}
-
-fn script_of(faults: [SmallFault]) -> List<Fault> {
-  faults.map(each => Fault { cut: each.cut, delivery: each.delivery, stall: each.stall })
-}
-
-test "no script makes the client fail" (payloads: List<Text>, faults: List<SmallFault>) {
+test "no script makes the client fail" (payloads: List<Text>, faults: List<DrawnFault>) {
   expect outcome(requests_for(payloads), script_of(faults)) != :failed
 }
 
 test "a run with a planted bug still ends" (
   payloads: List<Text>,
-  faults: List<SmallFault>,
+  faults: List<DrawnFault>,
   bug: Bug,
 ) {
   steps = run(requests_for(payloads), script_of(faults), bug)
@@ -164,7 +152,7 @@ test "a run with a planted bug still ends" (
 // This goes by what the user would suffer, and uses neither `Storage` nor src/rules.stet.
 test "no planted bug does harm and passes" (
   payloads: List<Text>,
-  faults: List<SmallFault>,
+  faults: List<DrawnFault>,
   bug: Bug,
 ) {
   requests = requests_for(payloads)
@@ -192,7 +180,7 @@ test "no planted bug does harm and passes" (
 
   is_harmless = stored.sorted() == owed
     and (completed + abandoned).sorted() == List.filled_by(requests.size, number => Int(number))
-  judged = verdict.judge(requests, steps.map(step => step.event), ring_after(steps).storage)
+  judged = verdict_of(requests, steps)
   match judged.outcome() {
     :passed => expect is_harmless and abandoned.is_empty()
     :abandoned => expect is_harmless and not abandoned.is_empty()
@@ -213,7 +201,7 @@ fn scattered(drawn: [(u8, Text)]) -> List<Request> {
 
 test "every client first submits each request at its own offset, in order" (
   drawn: List<(u8, Text)>,
-  faults: List<SmallFault>,
+  faults: List<DrawnFault>,
   bug: Bug?,
 ) {
   requests = scattered(drawn)
@@ -230,7 +218,7 @@ test "every client first submits each request at its own offset, in order" (
 
 test "scattered requests have the outcome that they'd have end to end" (
   drawn: List<(u8, Text)>,
-  faults: List<SmallFault>,
+  faults: List<DrawnFault>,
   bug: Bug?,
 ) {
   requests = scattered(drawn)
@@ -241,7 +229,7 @@ test "scattered requests have the outcome that they'd have end to end" (
 // This goes by the storage that the user is shown at that step, and not by counting completions.
 test "saying completed keeps rule 2 at any step where the request is whole, and at no other" (
   payloads: List<Text>,
-  faults: List<SmallFault>,
+  faults: List<DrawnFault>,
   choice: u8,
 ) {
   requests = requests_for(payloads)
@@ -270,7 +258,7 @@ test "saying completed keeps rule 2 at any step where the request is whole, and 
 
 test "each entry gets its own fault, and each completion that arrives is in the steps" (
   payloads: List<Text>,
-  faults: List<SmallFault>,
+  faults: List<DrawnFault>,
   bug: Bug?,
 ) {
   script = script_of(faults)
@@ -324,10 +312,4 @@ test "short writes alone never make the client give up" (
 test "many requests pass, though each write stores one byte" {
   requests = List.filled_by(12, number => Request { offset: number * 3, bytes: "abc".bytes })
   expect outcome(requests, List.filled(36, Fault { cut: 1 })) == :passed
-}
-
-fn outcome(requests: [Request], script: [Fault], bug: Bug? = none) -> verdict.Outcome {
-  steps = run(requests, script, bug)
-  storage = steps.last()?.ring.storage else Storage.new()
-  verdict.judge(requests, steps.map(step => step.event), storage).outcome()
 }

@@ -1,21 +1,9 @@
 import ./format { Tag }
-import ./helpers { bad_byte }
-import ./library
+import ./helpers { bad_byte, replayed, story }
 import ./narration
-import ./replay { Replay }
 import ./verdict { Rule, Verdict }
 
-fn replayed(bug: Bug, name: Str) -> Replay {
-  scenario = library.scenarios.first_where(each => each.name == name) else panic("no {name}")
-  Replay.new(scenario, bug)
-}
-
 fn judged(bug: Bug, name: Str) -> Verdict { replayed(bug, name).verdict }
-
-fn story(bug: Bug, name: Str) -> Text {
-  steps = replayed(bug, name).steps
-  steps.map(step => "{step.tick} {narration.describe_event(step.event)}").join("\n")
-}
 
 // The verdict's words for each of the four rules, which are "" if it was kept.
 fn breaches(bug: Bug, name: Str) -> List<Text> {
@@ -55,19 +43,20 @@ test "a client that gives up quietly loses a submission" {
 }
 
 test "a run that's cut off is judged on what had happened by then" {
-  expect story(:waits_forever, "short-write-then-drop")
+  expect story(replayed(:waits_forever, "short-write-then-drop").steps)
     .ends_with("run cut off: the client never finished")
   expect breaches(:waits_forever, "short-write-then-drop")
     == ["", "1006 was never written", "", "A1 was silently lost"]
 }
 
 test "a client that waits out a stall is slow, but isn't cut off" {
-  expect story(:waits_forever, "stall-until-abandoned").ends_with("\n41 client reports A completed")
+  expect story(replayed(:waits_forever, "stall-until-abandoned").steps)
+    .ends_with("\n41 client reports A completed")
   expect judged(:waits_forever, "stall-until-abandoned").outcome() == :passed
 }
 
 test "a late completion catches a client that reports again" {
-  reports = story(:reports_again, "stall-until-abandoned")
+  reports = story(replayed(:reports_again, "stall-until-abandoned").steps)
     .lines()
     .filter(line => { line.contains("abandons") or line.contains("reports") })
 
@@ -84,7 +73,8 @@ test "a late completion catches a client that reports again" {
 }
 
 test "the earliest report too many is named" {
-  expect story(:reports_again, "stall-with-full-ring").count("reports E completed") == 2
+  expect story(replayed(:reports_again, "stall-with-full-ring").steps).count("reports E completed")
+    == 2
   expect breaches(:reports_again, "stall-with-full-ring")
     == ["", "", "", "D was reported more than once"]
 }

@@ -1,8 +1,9 @@
 import system { FakeStdout }
 import ./format { Completion }
+import ./helpers { DrawnFault, Few, script_of }
 import ./layout { Layout }
 import ./library
-import ./ring { Delivery, Fault, no_fault }
+import ./ring { Fault, no_fault }
 
 with Stdout, Console = FakeStdout.new()
 
@@ -44,17 +45,9 @@ test "in the library, just the three until-abandoned scenarios may abandon" {
     == ["zero-bytes-until-abandoned", "drop-until-abandoned", "stall-until-abandoned"]
 }
 
-// Small numbers, so that a cut falls on both sides of its write's size.
-type Few = Size where it <= 4
-data DrawnFault { cut: Few?, delivery: Delivery, stall: u8 }
-
 fn drawn_scenario(sizes: [Few], faults: [DrawnFault]) -> Scenario {
-  script = faults.first_items(12).map(each => {
-    Fault { cut: each.cut, delivery: each.delivery, stall: each.stall }
-  })
-
   payloads = sizes.first_items(6).map(size => "x".repeat(size))
-  Scenario { ..scenario(script), layout: Layout.end_to_end(payloads) }
+  Scenario { ..scenario(script_of(faults.first_items(12))), layout: Layout.end_to_end(payloads) }
 }
 
 fn completions_of(drawn: Scenario, bug: Bug?) -> List<Completion> {

@@ -1,24 +1,14 @@
-import ./bench
-import ./steps { Step }
-import ./verdict
-
-fn steps_of(name: Str) -> List<Step> {
-  scenario = scenarios.first_where(each => each.name == name) else panic("there's no {name}")
-  bench.run(scenario.layout.requests, scenario.script)
-}
+import ./helpers { replayed }
 
 test "the client passes every scenario, apart from those that are meant to make it give up" {
   scenario = scenarios[each(0..scenarios.size)]
-  steps = steps_of(scenario.name)
-  storage = steps[steps.size - 1].ring.storage
-  outcome =
-    verdict.judge(scenario.layout.requests, steps.map(step => step.event), storage).outcome()
+  outcome = replayed(none, scenario.name).verdict.outcome()
   expect outcome == if scenario.name.ends_with("-until-abandoned") { :abandoned } else { :passed }
 }
 
 test "every fault in a script strikes, and each cut really shortens a write" {
   scenario = scenarios[each(0..scenarios.size)]
-  served = steps_of(scenario.name).filter(step => step.event is :served(_, _, _, _))
+  served = replayed(none, scenario.name).steps.filter(step => step.event is :served(_, _, _, _))
   expect served.size >= scenario.script.size
   for step in served {
     if step.event is :served(_, entry, fault, completion) and fault.cut is not none {
@@ -28,7 +18,7 @@ test "every fault in a script strikes, and each cut really shortens a write" {
 }
 
 test "reorder-after-wrap swaps the completions of the first two reused slots" {
-  order = steps_of("reorder-after-wrap").filter_map(step => {
+  order = replayed(none, "reorder-after-wrap").steps.filter_map(step => {
     if step.event is :reaped(completion) { some("{completion.tag}") } else { none }
   })
 

@@ -3,6 +3,7 @@ import sockets { FakeSignals }
 import system { FakeDisk, FakeEnv, FakeLog, FakeStdin, FakeStdout }
 import unix { FakeStderr, FakeTerminal }
 import extra/tui
+import ./helpers { Few, torn }
 import ./scenario_file
 import ./verdict { Rule }
 
@@ -108,17 +109,6 @@ test "any other client is refused, with the nine names, before any file is read"
       + "gives-up-quietly, waits-forever, reports-again"
   )
 }
-
-const torn = """
-  # Seen in production
-  scenario torn-journal
-  summary A write is cut short, and nobody is told.
-  write journal-entry
-  write commit-mark
-  fault 1 cut 6 drop
-  fault 4 delay 5 stall 2
-
-  """
 
 const two = """
   scenario disk-full
@@ -307,8 +297,6 @@ test "the check's line says what the screen's verdict does" {
   line = command("--check --client {client}").lines[index].replace(", not allowed", "")
   expect line == "{library.scenarios[index].name}: {words_for(screen)}"
 }
-
-type Few = Size where it <= 4
 
 test "the check and the screen agree on a drawn file" (
   sizes: [Few; 2],

@@ -1,4 +1,5 @@
 import random
+import ./helpers { torn }
 
 fn parsed(text: Str) -> List<Scenario> {
   var taken = Set.of(["short-write"].map(name => copy name))
@@ -17,18 +18,8 @@ fn problem_with(line: Str) -> Problem? {
   problem
 }
 
-const torn = """
-  # Seen in production
-  scenario torn-journal
-  summary A write is cut short, and nobody is told.
-  write journal-entry
-  write commit-mark
-  fault 1 cut 6 drop
-  fault 4 delay 5 stall 2
-  """
-
 test "a file is read as written, however its lines end" {
-  text = each(torn, "\u{feff}" + torn).replace("\n", each("\n", "\r\n", " \t\n\n\t "))
+  text = (each("", "\u{feff}") + torn.trim_end()).replace("\n", each("\n", "\r\n", " \t\n\n\t "))
     + each("", "\n", "\r\n")
   expect parsed(text) == [
     Scenario {
