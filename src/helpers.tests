@@ -8,7 +8,7 @@ import ./ring { Delivery, Fault }
 import ./steps { Step, ring_after }
 import ./verdict { BadByte, Breach, Flaw, Verdict }
 
-// A scenario file, which is the one in README.md.
+// These four are scenario files.
 pub const torn = """
   # Seen in production
   scenario torn-journal
@@ -19,6 +19,41 @@ pub const torn = """
   fault 4 delay 5 stall 2
 
   """
+
+pub const two = """
+  scenario disk-full
+  write abc
+  fault 3 cut 0
+  fault 1 cut 0
+  fault 2 cut 0
+  scenario typo
+  fault 12 drop
+  write abc
+  write
+  fault 9 cut 1
+
+  """
+
+pub const page = """
+  scenario page-edge
+  write journal-entry at 4090
+  write commit-mark
+  fault 1 cut 6
+  """
+
+pub const header = """
+  scenario header-last
+  write payload at 8192
+  write header at 0
+  write crc
+  fault 1 cut 3
+  fault 2 cut 2
+  """
+
+// Returns lines for a scenario file that give its first entries a cut of 0 bytes.
+pub fn zero_cuts(count: Size) -> Text {
+  List.filled_by(count, index => "fault {index + 1} cut 0\n").join("")
+}
 
 // Runs the library's scenario of this name.
 pub fn replayed(bug: Bug?, name: Str) -> Replay {

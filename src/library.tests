@@ -24,3 +24,8 @@ test "reorder-after-wrap swaps the completions of the first two reused slots" {
 
   expect order == ["A1", "B1", "C1", "D1", "F1", "E1", "F2", "E2"]
 }
+
+test "in the library, just the three until-abandoned scenarios may abandon" {
+  expect scenarios.filter(each => each.may_abandon).map(each => copy each.name)
+    == ["zero-bytes-until-abandoned", "drop-until-abandoned", "stall-until-abandoned"]
+}
