@@ -47,38 +47,12 @@ fn refusal_of(files: Str) -> Text {
   ran.error
 }
 
+// Each kind of mistake is in the table for `problem_with`, in scenario_file.tests.
 test "a mistake in any file is refused before anything runs" {
   line = each(
     "fault 0 drop",
-    "fault 256 drop",
-    "fault 1",
-    "fault 1 cut",
-    "fault 1 cut -1",
-    "fault 1 stall 0",
-    "fault 1 delay 99999999999999999999",
-    "fault 1 drop reorder",
-    "fault 1 cut 2 cut 3",
-    "fault 1 dorp",
-    "write two words",
-    "write fifteen-bytes-x",
-    "write café",
-    "write de at",
-    "write de at 9001",
-    "write de at -1",
-    "write de at 0x10",
-    "write de at 99999999999999999999",
-    "write de 50",
-    "write de AT 50",
-    "write de at 50 at 60",
-    "write at 5",
-    "write fifteen-bytes-x at 50",
-    "write de at 1002",
-    "Write abc",
-    "may-abandon yes",
-    "scenario x\nwrite abc",
-    "scenario torn-journal\nwrite abc",
-    "scenario short-write\nwrite abc",
-    "scenario Big\nwrite abc",
+    "scenario torn-journal\nwrite abc",  // The other file has this name.
+    "scenario short-write\nwrite abc",   // The library has this one.
     "scenario y",
   )
   Fs.write_file("torn.txt", torn)
