@@ -122,7 +122,7 @@ fn Bench.is_out_of_turns(self) -> Bool { @turns >= @turn_limit }
 
 fn Bench.client_time(self) -> Int { @bug?.misread_time(@now) else @now }
 
-fn Bench.post(edit self, entry: Entry) {
+fn Bench.post(edit self, take entry: Entry) {
   proved require is_recorded(@steps, @ring)
   claim is_recorded(@steps, @ring)
 

@@ -52,8 +52,9 @@ pub fn Replay.new(take scenario: Scenario, bug: Bug?) -> Replay {
 
   requests = scenario.layout.requests
   steps = bench.run(requests, scenario.script, bug)
-  judged = verdict.judge(requests, steps.map(step => step.event), ring_after(steps).storage)
-  warnings = Warnings.new(scenario.script, ring_after(steps))
+  last_ring = ring_after(steps)
+  judged = verdict.judge(requests, steps.map(step => step.event), last_ring.storage)
+  warnings = Warnings.new(scenario.script, last_ring)
   Replay { scenario, bug, steps, verdict: judged, warnings }
 }
 

@@ -182,7 +182,7 @@ fn bad_byte_to_name(requests: [Request], events: [Event], storage: Storage) -> B
   }
 
   in_requests = List.filled_by(requests.size, number => {
-    first_bad_byte(requests[number], storage, is_abandoned(number, events))
+    first_bad_byte(number, requests[number], events, storage)
   })
 
   strays = stray_bytes(requests, storage)
@@ -206,7 +206,8 @@ fn is_between_requests(offset: Int, requests: [Request]) -> Bool {
   requests.any(below => below.offset < offset) and requests.any(above => offset < above.offset)
 }
 
-fn first_bad_byte(request: Request, storage: Storage, may_stop_short: Bool) -> BadByte? {
+fn first_bad_byte(number: Size, request: Request, events: [Event], storage: Storage) -> BadByte? {
+  spec may_stop_short = rules.was_abandoned(events, number)
   claim if not may_stop_short { (result is none) == holds_exactly(storage, request) }
   claim if may_stop_short {
     (result is none) == rules.has_no_duplicate_or_gap(storage, request)
@@ -236,7 +237,9 @@ fn first_bad_byte(request: Request, storage: Storage, may_stop_short: Bool) -> B
     }
   }
 
-  if may_stop_short { none } else { BadByte(:gap, try first_missing) }
+  // Only an abandoned request may stop short.
+  stopped_at = try first_missing
+  if is_abandoned(number, events) { none } else { BadByte(:gap, stopped_at) }
 }
 
 // The final storage can't show this, since the missing bytes may have arrived after the report.
