@@ -30,8 +30,8 @@ fn drawn_scenario(seed: Size) -> Scenario {
   Scenario { name: "seed-{seed}", summary: "", layout, script }
 }
 
-fn last_screen(scenario: Scenario, bug: Bug?) -> Text {
-  var user = User(App.new([scenario], bug), (120, 40))
+fn last_screen(scenarios: [Scenario], bug: Bug?) -> Text {
+  var user = User(App.new(scenarios, bug), (120, 40))
   screen = user.press("\rv")
   if screen.count("✓") + screen.count("✗") != 4 { panic("there's no verdict in {screen}") }
   screen
@@ -40,12 +40,12 @@ fn last_screen(scenario: Scenario, bug: Bug?) -> Text {
 fn main() {
   is_check = Env.args().any(word => word == "check")
   for seed in 0..200 {
-    scenario = drawn_scenario(seed)
+    scenarios = [drawn_scenario(seed)]
     for bug in all_clients {
       if is_check {
-        _ = check.run([scenario], bug)
+        _ = check.run(scenarios, bug)
       } else {
-        Console.print(last_screen(scenario, bug))
+        Console.print(last_screen(scenarios, bug))
       }
     }
   }
