@@ -16,9 +16,7 @@ Rules 1, 2 and 4 are about the correct client. A planted bug is there to break t
 
 ## Other rules
 - If a client reports a request as both completed and abandoned, that breaks rule 4, and rule 2 holds it to "completed".
-- Each step keeps a copy of the ring, so a scenario in the source that's far beyond a file's limits takes a lot of memory: about 375 MB for eight 4 KB requests with 32 short writes. It's judged correctly, but its panels are cut off and don't scroll.
 - The library's requests lie end to end from offset 1000.
-- A request with no offset of its own may begin past 9000.
 - A stray byte that's below or above all the requests is named only if no other byte is bad, and then it's the earliest written. Only an edited client can write one.
 - Requests may touch. An empty one has no bytes, so it may lie inside another.
 - Writing a byte again is a duplicate, even if the value is the same.
@@ -30,9 +28,9 @@ Rules 1, 2 and 4 are about the correct client. A planted bug is there to break t
 - A query that retries-blindly answers for itself is never posted, so a full ring doesn't cut that off.
 - Changing the client during a run starts that run again, or shows the new verdict if the old one was showing.
 - The screen's exit code doesn't depend on a verdict. It's 0 after a quit, 130 after Ctrl-C and 1 if there's no terminal.
-- `may-abandon` matters only to the check. The screen says ABANDONED either way.
+- The screen says ABANDONED whether or not the scenario has `may-abandon`.
 - The command line is checked first, and then each file in turn, from its top. A scenario with no request is met at the next `scenario` line, or at the end of its file.
-- A file may begin with a byte-order mark, a comment may be indented, and a number may have leading zeros. A # later in a line is an ordinary character.
+- A file may begin with a byte-order mark, and a number may have leading zeros. A # later in a line is an ordinary character.
 - A summary may be empty, and needn't be ASCII. Its limit counts Unicode characters, without the blanks at either end. Printable means a letter, mark, number, punctuation, symbol or plain space. A tab inside it becomes a space.
 - If the picker has no room for all of a summary, as with wide characters, it's cut short there.
-- The Ring panel leaves room for the verdict, and counts the completions that don't fit, as the picker does its faults.
+- The Ring panel leaves room for the verdict, and counts the completions that don't fit.
